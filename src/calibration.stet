@@ -1,0 +1,59 @@
+// The arithmetic of a calibration: judging a pure-oxygen check, and converting a cell's output.
+import ./units { Ambient, Millivolts, air_oxygen_per_mille }
+
+// How far the output in oxygen may fall below the line from air, in percent. A margin near 80 would
+// pass a cell whose output doesn't rise at all.
+pub type Margin = Decimal(2) where 0 <= it <= 50
+
+// A whole, in a Margin's units.
+const hundred_percent = 10_000
+
+// A cell's outputs in air and in pure oxygen, both at the ambient pressure.
+pub data Check { air: Millivolts, oxygen: Millivolts, ambient: Ambient }
+
+// A check that has a slope to convert by.
+pub type Calibration = Check where it.air > 0 and it.oxygen > 0
+
+pub type Verdict = passed(Calibration) | current_limited | no_output
+
+pub fn Check.judge(self, margin: Margin) -> Verdict {
+  // The line from air reaches air / 20.9% in pure oxygen. A cell is flagged exactly when it falls
+  // short of that by more than the margin.
+  claim (result is :current_limited)
+    == (10_000 * (1000 * @air.units - 209 * @oxygen.units) > margin.units * 1000 * @air.units)
+  claim (result is :no_output) == (@air == 0)
+  claim if result is :passed(calibration) { calibration == self }
+
+  // Whatever the margin, a cell whose output doesn't even double in pure oxygen never passes.
+  claim if @oxygen.units <= 2 * @air.units { result is not :passed(_) }
+
+  if @air == 0 { return :no_output }
+
+  // Both sides are multiplied out, so that no rounding can decide a close case.
+  measured = @oxygen.units * air_oxygen_per_mille * hundred_percent
+  least_allowed = @air.units * 1000 * (hundred_percent - margin.units)
+  if measured < least_allowed { :current_limited } else { :passed(self) }
+}
+
+// Returns the partial pressure of oxygen in whole millibar, rounded down.
+//
+// Air and oxygen each give a line through zero, and this takes the lower answer. A cell can pass
+// with its oxygen output a little low, and that line alone would overstate thinner gas.
+pub fn partial_pressure(calibration: Calibration, output: Millivolts) -> Int {
+  claim is_supported(calibration, output, result)
+  claim not is_supported(calibration, output, result + 1)
+
+  // A cell that gives no more than it did in air never shows more oxygen than air has.
+  claim if output <= calibration.air { 1000 * result <= 209 * calibration.ambient }
+
+  scaled = output.units * calibration.ambient
+  by_air = scaled * air_oxygen_per_mille / (calibration.air.units * 1000)
+  by_oxygen = scaled / calibration.oxygen.units
+  min(by_air, by_oxygen)
+}
+
+// Whether the output stands for at least this many millibar, by both points of the calibration.
+pub spec fn is_supported(calibration: Calibration, output: Millivolts, millibar: Int) -> Bool {
+  millibar * calibration.oxygen.units <= output.units * calibration.ambient
+    and millibar * calibration.air.units * 1000 <= output.units * calibration.ambient * 209
+}

@@ -1,0 +1,13 @@
+// The quantities that the command and the C model share. Their upper bounds are far beyond any real
+// cell, and are what keeps the arithmetic on both sides from overflowing.
+
+// Its `units` are whole microvolts.
+pub type Millivolts = Decimal(3) where 0 <= it <= 1000
+
+pub type Millibar = Int where 0 <= it <= 100_000
+
+// The pressure of the room, and so of both gases in a calibration.
+pub type Ambient = Millibar where it > 0
+
+// Air is 20.9% oxygen.
+pub const air_oxygen_per_mille = 209
