@@ -11,3 +11,11 @@ pub type Ambient = Millibar where it > 0
 
 // Air is 20.9% oxygen.
 pub const air_oxygen_per_mille = 209
+
+// The model's gas is measured this finely so that the oxygen in air is exact.
+pub type Microbar = Int where 0 <= it <= 100_000_000
+
+// Its `units` are parts per million.
+pub type Percent = Decimal(4) where 0 <= it <= 100
+
+pub type Days = Int where 0 <= it <= 100_000
