@@ -15,6 +15,7 @@ static const int64_t sea_level_air_microbar = 209 * 1013;
 struct Sensor {
   Traits traits;
   Condition condition;
+  Standing standing;
 };
 
 static int64_t smaller(int64_t a, int64_t b) { return a < b ? a : b; }
@@ -22,7 +23,11 @@ static int64_t smaller(int64_t a, int64_t b) { return a < b ? a : b; }
 static Sensor *model_Sensor_new(Traits traits) {
   Sensor *sensor = malloc(sizeof *sensor);
   if (!sensor) abort();
-  *sensor = (Sensor){.traits = traits, .condition = {.limit = traits.limit}};
+  *sensor = (Sensor){
+    .traits = traits,
+    .condition = {.limit = traits.limit},
+    .standing = {.kind = Standing_uncalibrated},
+  };
   return sensor;
 }
 
@@ -40,6 +45,20 @@ static void model_Sensor_age(Sensor *self, int64_t days) {
 static void model_Sensor_set_limit(Sensor *self, Millivolts limit) { self->condition.limit = limit; }
 
 static Condition model_Sensor_condition(Sensor *self) { return self->condition; }
+
+static Standing model_Sensor_standing(Sensor *self) { return self->standing; }
+
+static void model_Sensor_flag(Sensor *self) { self->standing = (Standing){.kind = Standing_flagged}; }
+
+static void model_Sensor_write_calibration(Sensor *self, Check calibration) {
+  self->standing = (Standing){.kind = Standing_calibrated, .calibrated = calibration};
+}
+
+static void model_Sensor_withdraw_calibration(Sensor *self) {
+  if (self->standing.kind == Standing_calibrated) {
+    self->standing = (Standing){.kind = Standing_uncalibrated};
+  }
+}
 
 static StetOutcome model_Sensor_measure(Sensor *self, int64_t oxygen, RatedRange rated,
                                         StetOutcome ok(Millivolts result)) {

@@ -1,4 +1,5 @@
 // The oxygen-sensor model. model.c answers the port.
+import ./calibration { Calibration }
 import ./units { Days, Microbar, Millivolts, Percent }
 
 // What a cell is like when it's new, and how quickly it ages.
@@ -17,6 +18,8 @@ pub data RatedRange { low: Millivolts, high: Millivolts } where low <= high
 
 pub data OutOfRange { output: Millivolts }
 
+pub type Standing = uncalibrated | calibrated(Calibration) | flagged
+
 // One cell's state, which stays in C between calls.
 pub foreign type Sensor
 
@@ -25,6 +28,13 @@ pub port Model {
   Sensor.age(edit self, days: Days)
   Sensor.set_limit(edit self, limit: Millivolts)
   Sensor.condition(self) readonly -> Condition
+
+  Sensor.standing(self) readonly -> Standing
+  Sensor.flag(edit self)
+
+  // This is the only operation that clears a flag.
+  Sensor.write_calibration(edit self, calibration: Calibration)
+  Sensor.withdraw_calibration(edit self)
 
   // Exposes the cell to this partial pressure of oxygen. A worn cell or a rich gas can take the
   // output out of range, which mustn't end the run, so the model reports that as a failure. The

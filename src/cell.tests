@@ -1,0 +1,108 @@
+// These tests call the real C model.
+
+// At 1013 mbar it gives 10.5 mV in air, and 50.239 mV in oxygen. By the line from air that is
+// 1012.995 mbar, so it reads 1012.
+const typical = Traits { air_output: 10.5, drift_per_day: 0.01, limit: 150, wear_per_day: 0.125 }
+
+fn new_cell(low: Millivolts = 1, high: Millivolts = 130) -> Cell {
+  Cell.new(typical, RatedRange { low, high })
+}
+
+fn Cell.verdict(edit self) -> Verdict { @calibrate(1013, 5).verdict }
+
+test "there's no reading until a calibration has been written" {
+  var cell = new_cell()
+  expect cell.read(1013) fails Rejection.uncalibrated
+  expect Model.measure never called
+
+  expect cell.verdict() == :passed(Check { air: 10.5, oxygen: 50.239, ambient: 1013 })
+  expect cell.read(1013) == Reading { output: 50.239, millibar: 1012 }
+}
+
+test "a flagged cell is rejected until it passes a fresh calibration" {
+  var cell = new_cell()
+  expect cell.verdict() is :passed(_)
+  cell.set_limit(40)
+  expect cell.verdict() == :current_limited
+  expect cell.read(200) fails Rejection.flagged
+
+  cell.set_limit(150)
+  expect cell.read(200) fails Rejection.flagged
+  expect cell.verdict() is :passed(_)
+  expect cell.read(1013).millibar == 1012
+}
+
+test "a calibration that's out of range or dead doesn't clear a flag" {
+  var cell = new_cell(low: 0, high: 45)
+  cell.set_limit(40)
+  expect cell.verdict() == :current_limited
+
+  cell.set_limit(150)
+  expect cell.verdict() fails OutOfRange { output: 50.239 }
+  cell.set_limit(0)
+  expect cell.verdict() == :no_output
+  expect cell.read(200) fails Rejection.flagged
+}
+
+test "a calibration that can't finish withdraws the last one" {
+  var cell = new_cell()
+  expect cell.verdict() is :passed(_)
+  cell.set_limit(0.5)
+  expect cell.verdict() fails OutOfRange { output: 0.5 }
+
+  cell.set_limit(150)
+  expect cell.read(200) fails Rejection.uncalibrated
+}
+
+test "a reading that's out of range is refused, and the calibration stays" {
+  var cell = new_cell()
+  expect cell.verdict() is :passed(_)
+  expect cell.read(3000) fails OutOfRange { output: 148.783 }
+  expect cell.read(10) fails OutOfRange { output: 0.495 }
+  expect cell.read(1013).millibar == 1012
+}
+
+test "drift lowers the readings until the next calibration" {
+  var cell = new_cell()
+  expect cell.verdict() is :passed(_)
+  cell.age(500)
+  expect cell.read(1013).millibar == 962
+  expect cell.verdict() is :passed(_)
+  expect cell.read(1013).millibar == 1012
+}
+
+type UsualOutput = Millivolts where 5 <= it <= 25
+type UsualLimit = Millivolts where it <= 200
+type UsualAmbient = Int where 600 <= it <= 1100
+type UsualGas = Int where 0 <= it <= 2500
+type Action = calibrate(UsualAmbient) | read(UsualGas) | age(u8) | limit(UsualLimit)
+
+// The cells are of a real size. In one that gives only a few microvolts, the part of a microvolt
+// that a calibration can't see is worth whole millibar.
+test "in any history, readings follow the last check and never exceed the gas" (
+  air_output: UsualOutput,
+  margin: Margin,
+  actions: List<Action>,
+) {
+  traits = Traits { ..typical, air_output, drift_per_day: 0.001, wear_per_day: 0.01 }
+  var cell = Cell.new(traits, RatedRange { low: 0, high: 1000 })
+  var rejection: Rejection? = :uncalibrated
+  for action in actions {
+    match action {
+      :age(days) => cell.age(days)
+      :limit(limit) => cell.set_limit(limit)
+      :calibrate(ambient) => {
+        rejection = match cell.calibrate(ambient, margin).verdict {
+          :passed(_) => none
+          :current_limited => :flagged
+          :no_output => rejection else :uncalibrated
+        }
+      }
+      :read(gas) => match rejection {
+        none => expect cell.read(gas).millibar <= gas
+        some(:flagged) => expect cell.read(gas) fails Rejection.flagged
+        some(:uncalibrated) => expect cell.read(gas) fails Rejection.uncalibrated
+      }
+    }
+  }
+}
