@@ -14,6 +14,9 @@ pub data Check { air: Millivolts, oxygen: Millivolts, ambient: Ambient }
 // A check that has a slope to convert by.
 pub type Calibration = Check where it.air > 0 and it.oxygen > 0
 
+// Millivolts on the line from air, which can be more than any cell gives.
+pub type Extrapolated = Decimal(3)
+
 pub type Verdict = passed(Calibration) | current_limited | no_output
 
 pub fn Check.judge(self, margin: Margin) -> Verdict {
@@ -33,6 +36,11 @@ pub fn Check.judge(self, margin: Margin) -> Verdict {
   measured = @oxygen.units * air_oxygen_per_mille * hundred_percent
   least_allowed = @air.units * 1000 * (hundred_percent - margin.units)
   if measured < least_allowed { :current_limited } else { :passed(self) }
+}
+
+// Returns where the line from air reaches pure oxygen, rounded down. This is only for showing.
+pub fn Check.expected_oxygen(self) -> Extrapolated {
+  Extrapolated.units(@air.units * 1000 / air_oxygen_per_mille)
 }
 
 // Returns the partial pressure of oxygen in whole millibar, rounded down.

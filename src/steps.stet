@@ -1,0 +1,43 @@
+// The steps that a technician writes, one on each line.
+import cli
+import ./model { RatedRange, Traits }
+import ./units { Millibar, Millivolts, Percent }
+
+pub type Step =
+  | cell(name: Text, NewCell)             // put a new cell on the bench
+  | calibrate(name: Text)                 // expose it to air, and then to pure oxygen
+  | read(name: Text, millibar: Millibar)  // read it in a gas that has this much oxygen
+
+pub data NewCell {
+  air: Millivolts = 10.5,       // its output in air at 1013 mbar
+  drift: Percent = 0.01,        // the share of that output that it loses each day
+  limit: Millivolts = 150,      // the most that it can give
+  wear: Millivolts = 0.125,     // how far that limit falls each day
+  rated_min: Millivolts = 1,    // the lowest output that it's rated for
+  rated_max: Millivolts = 130,  // the highest output that it's rated for
+} where rated_min <= rated_max, "--rated-min is above --rated-max"
+
+pub Step is cli.Cli
+
+pub NewCell is cli.Cli {
+  air as "--air MV",
+  drift as "--drift PERCENT",
+  limit as "--limit MV",
+  wear as "--wear MV",
+  rated_min as "--rated-min MV",
+  rated_max as "--rated-max MV"
+}
+
+pub fn NewCell.traits(self) -> Traits {
+  Traits { air_output: @air, drift_per_day: @drift, limit: @limit, wear_per_day: @wear }
+}
+
+pub fn NewCell.rated(self) -> RatedRange { RatedRange { low: @rated_min, high: @rated_max } }
+
+// Returns none for a line that's blank or a comment.
+pub fn parse(line: Str) -> Step? fails cli.Error {
+  words = line.words().list()
+  comment_start = words.find_where(word => word.starts_with("#")) else words.size
+  if comment_start == 0 { return none }
+  cli.parse<Step>("step", words[..comment_start])
+}
