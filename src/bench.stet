@@ -3,7 +3,7 @@ import ./calibration { Margin }
 import ./cell { Cell, Rejection }
 import ./model { OutOfRange, RatedRange }
 import ./steps { NewCell, Step }
-import ./units { Ambient, Millibar }
+import ./units { Ambient, Days, Millibar, Millivolts }
 
 pub type Bench { ambient: Ambient, margin: Margin, cells: Map<Text, Cell> = Map() }
 
@@ -28,6 +28,9 @@ pub fn Bench.run(edit self, step: Step) -> Ending fails NameError {
     :cell(name, options) => @add(name, options)
     :calibrate(name) => @calibrate(name)
     :read(name, gas) => @read(name, gas)
+    :age(name, days) => @age(name, days)
+    :limit(name, limit) => @set_limit(name, limit)
+    :status(name) => @status(name)
   }
 }
 
@@ -66,6 +69,32 @@ fn Bench.read(self, name: Str, gas: Millibar) -> Ending {
   }
 
   report(name, "{reading.millibar} mbar ({reading.output} mV)")
+}
+
+fn Bench.age(edit self, name: Str, days: Days) -> Ending {
+  edit found = @cells.get(name) else fail NameError.unknown(name)
+  found.age(days)
+  :done
+}
+
+fn Bench.set_limit(edit self, name: Str, limit: Millivolts) -> Ending {
+  edit found = @cells.get(name) else fail NameError.unknown(name)
+  found.set_limit(limit)
+  :done
+}
+
+fn Bench.status(self, name: Str) -> Ending {
+  found = @cells.get(name) else fail NameError.unknown(name)
+  standing: Text = match found.standing() {
+    :uncalibrated => "not calibrated"
+    :flagged => "flagged as current-limited"
+    :calibrated(held) => "calibrated at {held.air} mV in air and {held.oxygen} mV in oxygen"
+  }
+
+  condition = found.condition()
+  age = condition.age_days.with_noun("day", "days")
+  drift = condition.drift.text().without_trailing_zeros()
+  report(name, "{age} old, drift {drift}%, limit {condition.limit} mV, {standing}")
 }
 
 fn describe_out_of_range(failure: OutOfRange, rated: RatedRange) -> Text {

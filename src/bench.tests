@@ -5,7 +5,7 @@ with Stdout, Console = FakeStdout.new()
 
 fn is_reading(line: Str) -> Bool { line.contains(" mbar (") }
 
-type Action = calibrate | read(Millibar)
+type Action = calibrate | read(Millibar) | status
 
 test "a calibration reaches the model before any reading is reported" (
   is_worn: Bool,
@@ -17,6 +17,7 @@ test "a calibration reaches the model before any reading is reported" (
     _ = bench.run(match action {
       :calibrate => :calibrate("A")
       :read(gas) => :read("A", gas)
+      :status => :status("A")
     })
   }
 

@@ -40,6 +40,47 @@ test "each cell has its own standing" with scenarios {
   })
 }
 
+test "a cell that wears out is flagged at its next calibration" with scenarios {
+  input = """
+    cell A
+    status A
+    calibrate A
+    age A 1
+    status A
+    age A 899
+    calibrate A
+    read A 212
+    status A
+    limit A 100
+    read A 212
+    calibrate A
+    read A 212
+    """
+  stdout = """
+    A: 0 days old, drift 0%, limit 150.000 mV, not calibrated
+    A: {sound}
+    A: 1 day old, drift 0.01%, limit 149.875 mV, calibrated at 10.500 mV in air and 50.239 mV in oxygen
+    A: CURRENT-LIMITED: air 9.555 mV, oxygen 37.500 mV, expected 45.717 mV
+    A: reading rejected: flagged as current-limited
+    A: 900 days old, drift 9%, limit 37.500 mV, flagged as current-limited
+    A: reading rejected: flagged as current-limited
+    A: calibrated: air 9.555 mV, oxygen 45.717 mV, expected 45.717 mV
+    A: 211 mbar (9.567 mV)
+
+    """
+  with_tool(() => {
+    expect run_command("", input: input) == CommandResult { exit_code: 1, stdout }
+  })
+}
+
+test "every step needs a cell that exists" with scenarios {
+  step = each("calibrate B", "read B 1", "age B 1", "limit B 1", "status B")
+  with_tool(() => {
+    expect run_command("", input: "cell A\n{step}")
+      == CommandResult { exit_code: 2, stderr: "o2cell: line 2: there's no cell named B\n" }
+  })
+}
+
 test "the margin and the ambient pressure can be set" with scenarios {
   worn = "cell A --limit 49\ncalibrate A\n"
   with_tool(() => {

@@ -1,12 +1,15 @@
 // The steps that a technician writes, one on each line.
 import cli
 import ./model { RatedRange, Traits }
-import ./units { Millibar, Millivolts, Percent }
+import ./units { Days, Millibar, Millivolts, Percent }
 
 pub type Step =
-  | cell(name: Text, NewCell)             // put a new cell on the bench
-  | calibrate(name: Text)                 // expose it to air, and then to pure oxygen
-  | read(name: Text, millibar: Millibar)  // read it in a gas that has this much oxygen
+  | cell(name: Text, NewCell)                  // put a new cell on the bench
+  | calibrate(name: Text)                      // expose it to air, and then to pure oxygen
+  | read(name: Text, millibar: Millibar)       // read it in a gas that has this much oxygen
+  | age(name: Text, days: Days)                // let time pass for it
+  | limit(name: Text, millivolts: Millivolts)  // set the most that it can give now
+  | status(name: Text)                         // show its age, drift, limit and calibration
 
 pub data NewCell {
   air: Millivolts = 10.5,       // its output in air at 1013 mbar
