@@ -8,8 +8,8 @@ import ./calibration { Margin }
 import ./steps
 import ./units { Ambient }
 
-// Calibrates and reads modeled oxygen cells. It takes one step on each line of FILE or standard
-// input.
+// Calibrates and reads modeled oxygen cells, by one step on each line of FILE or standard input.
+// The step `help` lists the others.
 data Options {
   file: cli.File?,
   margin: Margin = 5,       // how far below the line from air a cell may fall in pure oxygen
@@ -27,7 +27,12 @@ const exit_bad_input: u8 = 2
 
 fn run_line(edit cells: Bench, line_number: Int, line: [u8]) -> u8 {
   text = line.utf8() else return report_mistake(line_number, "it isn't UTF-8")
-  parsed = steps.parse(text) catch e { return report_mistake(line_number, "{e}") }
+  parsed = steps.parse(text) catch e {
+    if e.reason is not :help { return report_mistake(line_number, "{e}") }
+    for help_line in e.help { Console.line(help_line) }
+    return exit_done
+  }
+
   step = parsed else return exit_done
   ending = cells.run(step) catch e { return report_mistake(line_number, "{e}") }
   match ending {

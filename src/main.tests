@@ -134,6 +134,14 @@ test "a mistake is reported by its line, and changes nothing" with scenarios {
   })
 }
 
+test "help lists the steps, or one step's options" with scenarios {
+  with_tool(() => {
+    result = run_command("", input: "help\nhelp cell\n")
+    expect result is CommandResult { exit_code: 0, stderr: "", .. }
+    expect result.stdout.contains("calibrate") and result.stdout.contains("--rated-max MV")
+  })
+}
+
 test "a wrong command line runs nothing" with scenarios {
   with_tool(() => {
     expect run_command("x")
