@@ -1,0 +1,27 @@
+#!/bin/sh
+# Runs a long session through the built program, $PROGRAM, and then the largest values it takes.
+set -eu
+
+# Each of 20,000 cells is calibrated and read ten times. Every other one is current-limited.
+awk 'BEGIN {
+  for (i = 0; i < 20000; i++) print "cell c" i " --limit " (i % 2 ? 40 : 150) "\ncalibrate c" i
+  for (i = 0; i < 200000; i++) print "read c" (i % 20000) " 1300"
+}' > steps
+code=0
+"$PROGRAM" steps > out || code=$?
+[ "$code" = 1 ]
+[ "$(grep -c '[02468]: 1299 mbar (64.472 mV)$' out)" = 100000 ]
+[ "$(grep -c '[13579]: reading rejected: flagged as current-limited$' out)" = 100000 ]
+
+"$PROGRAM" --ambient 100000 --margin 50 > out <<END
+cell A --air 2 --limit 1000 --rated-max 1000 --drift 100 --wear 1000
+calibrate A
+read A 100000
+age A 100000
+status A
+END
+diff - out <<END
+A: calibrated: air 197.433 mV, oxygen 944.657 mV, expected 944.655 mV
+A: 100000 mbar (944.657 mV)
+A: 100,000 days old, drift 100%, limit 0.000 mV, calibrated at 197.433 mV in air and 944.657 mV in oxygen
+END
