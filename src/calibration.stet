@@ -1,5 +1,5 @@
 // The arithmetic of a calibration: judging a pure-oxygen check, and converting a cell's output.
-import ./units { Ambient, Millivolts, air_oxygen_per_mille }
+import ./units { Ambient, Millibar, Millivolts, air_oxygen_per_mille }
 
 // How far the output in oxygen may fall below the line from air, in percent. A margin near 80 would
 // pass a cell whose output doesn't rise at all.
@@ -46,7 +46,9 @@ pub fn Check.expected_oxygen(self) -> Extrapolated {
 // Returns the partial pressure of oxygen in whole millibar, rounded down.
 //
 // Air and oxygen each give a line through zero, and this takes the lower answer. A cell can pass
-// with its oxygen output a little low, and that line alone would overstate thinner gas.
+// with its oxygen output a little low, and that line alone would overstate thinner gas. The output
+// in air was cut to whole microvolts, so its line goes through the next one up, which the cell
+// didn't reach.
 pub fn partial_pressure(calibration: Calibration, output: Millivolts) -> Int {
   claim is_supported(calibration, output, result)
   claim not is_supported(calibration, output, result + 1)
@@ -55,7 +57,7 @@ pub fn partial_pressure(calibration: Calibration, output: Millivolts) -> Int {
   claim if output <= calibration.air { 1000 * result <= 209 * calibration.ambient }
 
   scaled = output.units * calibration.ambient
-  by_air = scaled * air_oxygen_per_mille / (calibration.air.units * 1000)
+  by_air = scaled * air_oxygen_per_mille / ((calibration.air.units + 1) * 1000)
   by_oxygen = scaled / calibration.oxygen.units
   min(by_air, by_oxygen)
 }
@@ -63,5 +65,29 @@ pub fn partial_pressure(calibration: Calibration, output: Millivolts) -> Int {
 // Whether the output stands for at least this many millibar, by both points of the calibration.
 pub spec fn is_supported(calibration: Calibration, output: Millivolts, millibar: Int) -> Bool {
   millibar * calibration.oxygen.units <= output.units * calibration.ambient
-    and millibar * calibration.air.units * 1000 <= output.units * calibration.ambient * 209
+    and millibar * (calibration.air.units + 1) * 1000 <= output.units * calibration.ambient * 209
+}
+
+// Take any cell whose true output is `microvolts` for each `microbar` of oxygen, and which was on
+// that line in air. However it has drifted down or been limited since, it never reads above the
+// gas.
+pub proof fn never_overstates(
+  calibration: Calibration,
+  microvolts: Int,
+  microbar: Int,
+  gas: Millibar,
+  output: Millivolts,
+) {
+  require microvolts > 0 and microbar > 0
+  require calibration.air.units == microvolts * 209 * calibration.ambient / microbar
+  require output.units <= microvolts * 1000 * gas / microbar
+  claim partial_pressure(calibration, output) <= gas
+
+  above_air = calibration.air.units + 1
+  air_microbar = 209 * calibration.ambient
+  prove microvolts * air_microbar <= above_air * microbar
+  prove output.units * microbar <= microvolts * 1000 * gas
+  prove output.units * microbar * air_microbar <= microvolts * air_microbar * 1000 * gas
+  prove microvolts * air_microbar * gas <= above_air * microbar * gas
+  prove output.units * air_microbar <= above_air * 1000 * gas
 }

@@ -20,17 +20,18 @@ test "a flat or dead cell fails even the widest margin" {
 test "a reading rounds down" {
   calibration = check_of(10.45, 50)
   expect partial_pressure(calibration, 0) == 0
-  expect partial_pressure(calibration, 10.45) == 209
-  expect partial_pressure(calibration, 64.999) == 1299
-  expect partial_pressure(calibration, 65) == 1300
+  expect partial_pressure(calibration, 10.45) == 208
+  expect partial_pressure(calibration, 10.451) == 209
+  expect partial_pressure(calibration, 65.006) == 1299
+  expect partial_pressure(calibration, 65.007) == 1300
 }
 
 test "a reading is the lower of the answers from air and from oxygen" {
-  expect partial_pressure(check_of(10.45, 47.5), 10.45) == 209  // Oxygen alone would say 220.
-  expect partial_pressure(check_of(10.45, 55), 55) == 1000      // Air alone would say 1100.
+  expect partial_pressure(check_of(10.45, 47.5), 10.451) == 209  // Oxygen alone would say 220.
+  expect partial_pressure(check_of(10.45, 55), 55) == 1000       // Air alone would say 1100.
 }
 
 test "the largest reading doesn't overflow" {
   faintest = Check { air: 0.001, oxygen: 0.003, ambient: 100_000 }
-  expect partial_pressure(faintest, 1000) == 20_900_000_000
+  expect partial_pressure(faintest, 1000) == 10_450_000_000
 }

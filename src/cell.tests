@@ -1,7 +1,7 @@
 // These tests call the real C model.
 
 // At 1013 mbar it gives 10.5 mV in air, and 50.239 mV in oxygen. By the line from air that is
-// 1012.995 mbar, so it reads 1012.
+// 1012.9 mbar, so it reads 1012.
 const typical = Traits { air_output: 10.5, drift_per_day: 0.01, limit: 150, wear_per_day: 0.125 }
 
 fn new_cell(low: Millivolts = 1, high: Millivolts = 130) -> Cell {
@@ -71,16 +71,17 @@ test "drift lowers the readings until the next calibration" {
   expect cell.read(1013).millibar == 1012
 }
 
-type UsualOutput = Millivolts where 5 <= it <= 25
-type UsualLimit = Millivolts where it <= 200
-type UsualAmbient = Int where 600 <= it <= 1100
-type UsualGas = Int where 0 <= it <= 2500
-type Action = calibrate(UsualAmbient) | read(UsualGas) | age(u8) | limit(UsualLimit)
+test "a weak cell in rich gas doesn't read above it" {
+  var cell = Cell.new(Traits { ..typical, air_output: 1.006 }, RatedRange { low: 1, high: 130 })
+  cell.age(3)
+  expect cell.verdict() is :passed(_)
+  expect cell.read(6000) == Reading { output: 28.501, millibar: 5998 }
+}
 
-// The cells are of a real size. In one that gives only a few microvolts, the part of a microvolt
-// that a calibration can't see is worth whole millibar.
+type Action = calibrate(Ambient) | read(Millibar) | age(Days) | limit(Millivolts)
+
 test "in any history, readings follow the last check and never exceed the gas" (
-  air_output: UsualOutput,
+  air_output: Millivolts,
   margin: Margin,
   actions: List<Action>,
 ) {

@@ -88,7 +88,7 @@ test "the margin and the ambient pressure can be set" with scenarios {
     expect run_command("--margin 2.46", input: worn).exit_code == 1
     expect run_command("--ambient 800", input: "cell A\ncalibrate A\nread A 700\n").stdout
       == "A: calibrated: air 8.292 mV, oxygen 39.675 mV, expected 39.674 mV\n"
-        + "A: 700 mbar (34.716 mV)\n"
+        + "A: 699 mbar (34.716 mV)\n"
   })
 }
 

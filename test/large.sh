@@ -22,6 +22,6 @@ status A
 END
 diff - out <<END
 A: calibrated: air 197.433 mV, oxygen 944.657 mV, expected 944.655 mV
-A: 100000 mbar (944.657 mV)
+A: 99999 mbar (944.657 mV)
 A: 100,000 days old, drift 100%, limit 0.000 mV, calibrated at 197.433 mV in air and 944.657 mV in oxygen
 END
