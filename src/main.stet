@@ -3,6 +3,7 @@
 // Carries out the steps in the file, or on standard input, and answers each as it arrives.
 import cli
 import io
+import system { Stdout }
 import ./bench { Bench, NameError }
 import ./calibration { Margin }
 import ./steps
@@ -24,6 +25,7 @@ Options is cli.Cli {
 const exit_done: u8 = 0
 const exit_refused: u8 = 1
 const exit_bad_input: u8 = 2
+const exit_output_lost: u8 = 3
 
 fn run_line(edit cells: Bench, line_number: Int, line: [u8]) -> u8 {
   text = line.utf8() else return report_mistake(line_number, "it isn't UTF-8")
@@ -58,5 +60,10 @@ fn run(options: Options) -> u8 {
 
 fn main() -> u8 {
   options = cli.read<Options>("o2cell") catch e { return cli.report(e) }
-  run(options) catch e { io.report(exit_bad_input, "o2cell: {e}") }
+  exit_code = run(options) catch e { io.report(exit_bad_input, "o2cell: {e}") }
+  if Stdout.flush() is :failed(_) {
+    return io.report(exit_output_lost, "o2cell: output was lost")
+  }
+
+  exit_code
 }

@@ -26,6 +26,11 @@ printf 'cell A --limit 40\ncalibrate A\nread A 1300\n' > worn
 expect_exit 1 "$PROGRAM" < worn
 expect_text out 'A: reading rejected: flagged as current-limited'
 
+if [ -w /dev/full ]; then
+  expect_exit 3 sh -c '"$PROGRAM" worn > /dev/full'
+  expect_text err 'output was lost'
+fi
+
 expect_exit 2 "$PROGRAM" missing
 expect_text err 'no such file or folder'
 
