@@ -10,5 +10,15 @@
 1. A cell is flagged exactly when its output in pure oxygen is more than the margin below the line from air.
 2. I get no reading from a flagged cell until it passes a fresh calibration.
 3. I get no reading from a cell before its calibration has been written to the model.
-4. A reading never shows more oxygen than the cell's microvolts stand for. It's in whole millibar, rounded down.
+4. A reading never shows more oxygen than the gas has. It's in whole millibar, rounded down.
 5. An output outside the cell's rated range never becomes a reading or a calibration.
+
+## Other rules
+- Air is taken to be 20.9% oxygen, and both gases to be dry.
+- A reading allows for the part of a microvolt that was cut from the output in air. So a sound cell usually reads 1 mbar under the gas, even just after its calibration.
+- A calibration that's refused, for an output out of range or none in air, withdraws the last calibration. It neither sets nor clears a flag.
+- A reading that's out of range leaves the calibration as it was.
+- Only a calibration flags a cell. One that has drifted or worn since it passed goes on giving readings, which are low, and a calibration never expires.
+- The margin is at most 50%, since one near 80% would pass a cell whose output doesn't rise at all.
+- A name can't be used for a second cell, since that would lose the first one's flag.
+- Numbers are never rounded on the way in: one with too many decimal places is refused. So is one above 1000 mV, 100,000 mbar or 100,000 days, which keeps the arithmetic exact.
