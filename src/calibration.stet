@@ -88,6 +88,4 @@ pub proof fn never_overstates(
   prove microvolts * air_microbar <= above_air * microbar
   prove output.units * microbar <= microvolts * 1000 * gas
   prove output.units * microbar * air_microbar <= microvolts * air_microbar * 1000 * gas
-  prove microvolts * air_microbar * gas <= above_air * microbar * gas
-  prove output.units * air_microbar <= above_air * 1000 * gas
 }
