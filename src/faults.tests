@@ -1,0 +1,60 @@
+// These tests put a fault in front of the real C model, to show that its answers are checked on
+// arrival. test/faulty_model.sh does the same with faults in the C itself.
+import runtime
+import sim
+import tasks
+import ./cell { Cell }
+import ./model { Model, OutOfRange, RatedRange, Sensor, Traits }
+import ./units { Microbar, Millivolts }
+
+const typical = Traits { air_output: 10.5, drift_per_day: 0.01, limit: 150, wear_per_day: 0.125 }
+
+// Returns the kind of panic that stopped the work and its message, or none if it ran to its end.
+fn panic_of<E: Copy>(work: concurrent fn() fails E) -> (Text, Text)? {
+  sim.allow_panics(1)
+  tasks.isolated(work) catch tasks.StopReport(_) {
+    stop = runtime.last_stop() else panic("a stop has details")
+    return (stop.kind, stop.message)
+  }
+
+  none
+}
+
+// The runtime's name for a guarded claim that was false.
+const broken_guard: (Text, Text) = ("Ensures", "")
+
+// Hands over every output, whatever the cell is rated for.
+type IgnoresRatedRange {}
+
+IgnoresRatedRange is Model {
+  forward new, age, set_limit, condition, standing, flag, write_calibration, withdraw_calibration
+
+  fn measure(self, sensor: Sensor, oxygen: Microbar, _rated: RatedRange) -> Millivolts
+      fails OutOfRange {
+    sensor.measure(oxygen, RatedRange { low: 0, high: 1000 })
+  }
+}
+
+// The cell gives 10.5 mV in air and 50.239 mV in oxygen.
+test "an output out of range that's handed over in a calibration stops the program" {
+  rated = each(RatedRange { low: 10.501, high: 130 }, RatedRange { low: 1, high: 50.238 })
+  stop = panic_of(() => with Model = IgnoresRatedRange {} {
+    var cell = Cell.new(typical, rated)
+    _ = cell.calibrate(1013, 5)
+  })
+
+  expect stop == broken_guard
+  expect Model.write_calibration never called
+}
+
+test "an output out of range that's handed over in a reading stops the program" {
+  (gas, is_in_range) = each((211, false), (212, true), (1013, true), (1014, false))
+  stop = panic_of(() => with Model = IgnoresRatedRange {} {
+    var cell = Cell.new(typical, RatedRange { low: 10.5, high: 50.239 })
+    _ = cell.calibrate(1013, 5)
+    _ = cell.read(gas)
+  })
+
+  expect Model.write_calibration called
+  expect stop == if is_in_range { none } else { some(broken_guard) }
+}

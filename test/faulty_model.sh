@@ -1,0 +1,38 @@
+#!/bin/sh
+# Builds copies of the program that each have a fault in model.c, and checks that the fault stops
+# the run before it becomes an answer. It runs in an empty folder.
+set -eu
+
+project=$(dirname "$0")/..
+cp -R "$project/package.stet" "$project/src" .
+
+# Builds the copy with this sed command applied to model.c.
+build_with_fault() {
+  sed "$1" "$project/src/model.c" > src/model.c
+  if cmp -s "$project/src/model.c" src/model.c; then
+    echo "model.c has changed, and this no longer puts a fault in it: $1"
+    exit 1
+  fi
+  stet build > log 2>&1 || { cat log; exit 1; }
+}
+
+# Takes the steps, the text to find in the panic, and all that should be printed before it.
+expect_panic() {
+  code=0
+  printf '%b' "$1" | tmp/main > out 2> err || code=$?
+  if [ "$code" != 101 ] || ! grep -qF -- "$2" err; then
+    echo "expected a panic about '$2', but got exit code $code: $(cat out err)"
+    exit 1
+  fi
+  printf '%b' "$3" | diff - out
+}
+
+sound='A: calibrated: air 10.500 mV, oxygen 50.239 mV, expected 50.239 mV\n'
+
+# The model hands over every output, whatever the cell is rated for.
+build_with_fault '/return fail_with_OutOfRange/d'
+guard='Ensures at src/model.stet'
+expect_panic 'cell A --rated-min 10.501\ncalibrate A\n' "$guard" ''
+expect_panic 'cell A --rated-max 50.238\ncalibrate A\n' "$guard" ''
+expect_panic 'cell A\ncalibrate A\nread A 10\n' "$guard" "$sound"
+expect_panic 'cell A\ncalibrate A\nread A 3000\n' "$guard" "$sound"
