@@ -4,7 +4,11 @@ import ./model { Condition, Model, OutOfRange, RatedRange, Sensor, Standing, Tra
 import ./units { Ambient, Days, Millibar, Millivolts, air_oxygen_per_mille }
 
 // The sensor is private, so that no other module can measure it or change its standing.
-pub type Cell { sensor: Sensor, pub readonly rated: RatedRange }
+pub type Cell {
+  sensor: Sensor,
+  pub readonly rated: RatedRange,
+  pub readonly written: Standing = :uncalibrated,  // What the model should hold, to check it by.
+}
 
 pub data Outcome { check: Check, verdict: Verdict }
 pub data Reading { output: Millivolts, millibar: Int }
@@ -17,7 +21,18 @@ pub fn Cell.new(traits: Traits, rated: RatedRange) -> Cell {
 pub fn Cell.age(edit self, days: Days) { @sensor.age(days) }
 pub fn Cell.set_limit(edit self, limit: Millivolts) { @sensor.set_limit(limit) }
 pub fn Cell.condition(self) -> Condition { @sensor.condition() }
-pub fn Cell.standing(self) -> Standing { @sensor.standing() }
+
+// A model that has lost a flag or made up a calibration is broken, so that ends the run.
+pub fn Cell.standing(self) -> Standing {
+  claim result == @written
+
+  held = @sensor.standing()
+  if held != @written {
+    panic("the model's standing isn't the one last written to it")
+  }
+
+  held
+}
 
 // Exposes the cell to air and then to pure oxygen, and writes the verdict to the model.
 pub fn Cell.calibrate(edit self, ambient: Ambient, margin: Margin) -> Outcome fails OutOfRange {
@@ -42,14 +57,21 @@ pub fn Cell.calibrate(edit self, ambient: Ambient, margin: Margin) -> Outcome fa
 
   // This comes first, so that a cell that can't finish the check doesn't keep its old calibration.
   @sensor.withdraw_calibration()
+  if @written is :calibrated(_) { @written = :uncalibrated }
 
   air = @sensor.measure(ambient * air_oxygen_per_mille, @rated)
   oxygen = @sensor.measure(ambient * 1000, @rated)
   check = Check { air, oxygen, ambient }
   verdict = check.judge(margin)
   match verdict {
-    :passed(passed) => @sensor.write_calibration(passed)
-    :current_limited => @sensor.flag()
+    :passed(passed) => {
+      @sensor.write_calibration(passed)
+      @written = :calibrated(passed)
+    }
+    :current_limited => {
+      @sensor.flag()
+      @written = :flagged
+    }
     :no_output => {}
   }
 
@@ -71,7 +93,7 @@ pub fn Cell.read(self, gas: Millibar) -> Reading fails Rejection | OutOfRange {
       and not is_supported(held, result.output, result.millibar + 1)
   }
 
-  held = match @sensor.standing() {
+  held = match @standing() {
     :calibrated(written) => written
     :uncalibrated => fail Rejection.uncalibrated
     :flagged => fail Rejection.flagged

@@ -3,8 +3,9 @@
 import runtime
 import sim
 import tasks
-import ./cell { Cell }
-import ./model { Model, OutOfRange, RatedRange, Sensor, Traits }
+import ./calibration { Check }
+import ./cell { Cell, Rejection }
+import ./model { Model, OutOfRange, RatedRange, Sensor, Standing, Traits }
 import ./units { Microbar, Millivolts }
 
 const typical = Traits { air_output: 10.5, drift_per_day: 0.01, limit: 150, wear_per_day: 0.125 }
@@ -57,4 +58,38 @@ test "an output out of range that's handed over in a reading stops the program" 
 
   expect Model.write_calibration called
   expect stop == if is_in_range { none } else { some(broken_guard) }
+}
+
+const wrong_standing: (Text, Text) =
+  ("Panic", "the model's standing isn't the one last written to it")
+
+const sound_check = Check { air: 10.5, oxygen: 50.239, ambient: 1013 }
+
+// These are what the test below writes, and then calibrations that are each off in one part.
+const standings: List<Standing> = [
+  :uncalibrated,
+  :flagged,
+  :calibrated(sound_check),
+  :calibrated(Check { ..sound_check, air: 10.499 }),
+  :calibrated(Check { ..sound_check, oxygen: 50.238 }),
+  :calibrated(Check { ..sound_check, ambient: 1014 }),
+]
+
+test "a standing that isn't the one last written stops the program" {
+  written = each(standings[..3])
+  answered = each(standings)
+  is_reading = each(false, true)
+  Model.standing.answer_next(answered)
+  stop = panic_of(() => {
+    var cell = Cell.new(typical, RatedRange { low: 1, high: 130 })
+    if written is :flagged { cell.set_limit(40) }
+    if written is not :uncalibrated { _ = cell.calibrate(1013, 5) }
+    if is_reading {
+      _ = cell.read(500) catch Rejection(_) {}
+    } else {
+      _ = cell.standing()
+    }
+  })
+
+  expect stop == if answered == written { none } else { some(wrong_standing) }
 }

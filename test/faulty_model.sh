@@ -36,3 +36,15 @@ expect_panic 'cell A --rated-min 10.501\ncalibrate A\n' "$guard" ''
 expect_panic 'cell A --rated-max 50.238\ncalibrate A\n' "$guard" ''
 expect_panic 'cell A\ncalibrate A\nread A 10\n' "$guard" "$sound"
 expect_panic 'cell A\ncalibrate A\nread A 3000\n' "$guard" "$sound"
+
+standing="standing isn't the one last written"
+
+# The model withdraws no calibration and sets no flag, so a worn cell would go on giving readings.
+build_with_fault 's/self->standing = (Standing){.kind = Standing_[a-z]*};//'
+limited='A: CURRENT-LIMITED: air 10.500 mV, oxygen 40.000 mV, expected 50.239 mV\n'
+expect_panic 'cell A\ncalibrate A\nlimit A 40\ncalibrate A\nread A 500\n' "$standing" "$sound$limited"
+
+# The model starts each cell with a calibration that nobody wrote.
+build_with_fault 's/\.standing = {.*}/.standing = {.kind = Standing_calibrated, .calibrated = {{1}, {5}, 1}}/'
+expect_panic 'cell A\nread A 500\n' "$standing" ''
+expect_panic 'cell A\nstatus A\n' "$standing" ''
