@@ -9,12 +9,22 @@ pub type Cell {
   pub readonly rated: RatedRange,
   pub readonly written: Standing = :uncalibrated,  // What the model should hold, to check it by.
 }
+  // No cell holds a calibration that came from an output out of range, or from one that's flat.
+  claim if @written is :calibrated(held) {
+    is_rated(@rated, held.air) and is_rated(@rated, held.oxygen) and held.oxygen > 2 * held.air
+  }
+
+  // Only a calibration changes a cell's standing, and nothing changes its rated range.
+  claim every method except [calibrate] { @written == old @written }
+  claim every method { @rated == old @rated }
 
 pub data Outcome { check: Check, verdict: Verdict }
 pub data Reading { output: Millivolts, millibar: Int }
 pub type Rejection = uncalibrated | flagged
 
 pub fn Cell.new(traits: Traits, rated: RatedRange) -> Cell {
+  claim result.written is :uncalibrated and result.rated == rated
+
   Cell { sensor: Sensor.new(traits), rated }
 }
 
@@ -45,7 +55,13 @@ pub fn Cell.calibrate(edit self, ambient: Ambient, margin: Margin) -> Outcome fa
       and is_rated(@rated, result.check.oxygen)
   }
 
+  // It fails only if the model refuses an output, by this cell's own rated range.
   claim fails == (Model.measure failed)
+  claim before Model.measure(_, _, rated) { rated == old @rated }
+
+  // The old calibration is withdrawn before anything can fail, and never after the new one is in.
+  claim before Model.measure(_, _, _) { Model.withdraw_calibration returned _ }
+  claim before Model.withdraw_calibration(_) { Model.write_calibration never called }
 
   // A calibration is written exactly when the check passes, and a flag when it's current-limited.
   claim if succeeds { result.verdict == result.check.judge(margin) }
@@ -54,6 +70,17 @@ pub fn Cell.calibrate(edit self, ambient: Ambient, margin: Margin) -> Outcome fa
   claim if succeeds {
     every Model.write_calibration(_, written) returned _ { written == result.check }
   }
+
+  // A cell is left calibrated only by passing this check, which is also all that clears a flag.
+  claim if succeeds and result.verdict is :passed(passed) { @written == :calibrated(passed) }
+  claim if succeeds and result.verdict is :current_limited { @written is :flagged }
+  claim if fails or result.verdict is :no_output {
+    if old @written is :flagged { @written is :flagged } else { @written is :uncalibrated }
+  }
+
+  // Whatever else happens, a cell is never left with a calibration that the model wasn't just
+  // given.
+  claim if @written is :calibrated(held) { Model.write_calibration(calibration: held) returned _ }
 
   // This comes first, so that a cell that can't finish the check doesn't keep its old calibration.
   @sensor.withdraw_calibration()
@@ -82,13 +109,19 @@ pub fn Cell.calibrate(edit self, ambient: Ambient, margin: Margin) -> Outcome fa
 pub fn Cell.read(self, gas: Millibar) -> Reading fails Rejection | OutOfRange {
   // There's a reading exactly when the model holds a calibration and gives an output in range.
   claim succeeds == (Model.standing returned :calibrated(_) and not Model.measure failed)
+  claim before Model.measure(_, _, rated) { rated == @rated }
   claim if succeeds {
     Model.measure(oxygen: gas * 1000) returned result.output and is_rated(@rated, result.output)
   }
 
+  // Whatever the model says, there's none from a cell that's flagged or not calibrated.
+  claim (fails Rejection.flagged) == (@written is :flagged)
+  claim (fails Rejection.uncalibrated) == (@written is :uncalibrated)
+
   // It's that output by that calibration, rounded down.
   claim if succeeds {
     last Model.standing returned :calibrated(held)
+      and @written == :calibrated(held)
       and is_supported(held, result.output, result.millibar)
       and not is_supported(held, result.output, result.millibar + 1)
   }

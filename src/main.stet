@@ -6,8 +6,17 @@ import io
 import system { Stdout }
 import ./bench { Bench, NameError }
 import ./calibration { Margin }
+import ./cell { Cell }
+import ./model { Model }
 import ./steps
 import ./units { Ambient }
+
+// Nothing goes around a Cell's claims to reach the model's standing or its output.
+claim never uses Model.write_calibration except [Cell.calibrate]
+claim never uses Model.withdraw_calibration except [Cell.calibrate]
+claim never uses Model.flag except [Cell.calibrate]
+claim never uses Model.standing except [Cell.standing]
+claim never uses Model.measure except [Cell.calibrate, Cell.read]
 
 // Calibrates and reads modeled oxygen cells, by one step on each line of FILE or standard input.
 // The step `help` lists the others.
