@@ -68,24 +68,32 @@ pub spec fn is_supported(calibration: Calibration, output: Millivolts, millibar:
     and millibar * (calibration.air.units + 1) * 1000 <= output.units * calibration.ambient * 209
 }
 
-// Take any cell whose true output is `microvolts` for each `microbar` of oxygen, and which was on
-// that line in air. However it has drifted down or been limited since, it never reads above the
-// gas.
+// A cell's true response, which the command never knows: `microvolts` for each `microbar` of
+// oxygen.
+pub data Line { microvolts: Int, microbar: Int } where microvolts > 0 and microbar > 0
+
+// The output on the line, cut to whole microvolts.
+pub spec fn Line.at(self, oxygen_microbar: Int) -> Int { @microvolts * oxygen_microbar / @microbar }
+
+pub spec fn was_on_line(calibration: Calibration, line: Line) -> Bool {
+  calibration.air.units == line.at(209 * calibration.ambient)
+}
+
+// Take any cell which was on its line in air. However it has drifted down or been limited since, it
+// never reads above the gas.
 pub proof fn never_overstates(
   calibration: Calibration,
-  microvolts: Int,
-  microbar: Int,
+  line: Line,
   gas: Millibar,
   output: Millivolts,
 ) {
-  require microvolts > 0 and microbar > 0
-  require calibration.air.units == microvolts * 209 * calibration.ambient / microbar
-  require output.units <= microvolts * 1000 * gas / microbar
+  require was_on_line(calibration, line)
+  require output.units <= line.at(1000 * gas)
   claim partial_pressure(calibration, output) <= gas
 
   above_air = calibration.air.units + 1
   air_microbar = 209 * calibration.ambient
-  prove microvolts * air_microbar <= above_air * microbar
-  prove output.units * microbar <= microvolts * 1000 * gas
-  prove output.units * microbar * air_microbar <= microvolts * air_microbar * 1000 * gas
+  prove line.microvolts * air_microbar <= above_air * line.microbar
+  prove output.units * line.microbar <= line.microvolts * 1000 * gas
+  prove output.units * line.microbar * air_microbar <= line.microvolts * air_microbar * 1000 * gas
 }

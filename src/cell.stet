@@ -1,5 +1,7 @@
 // Calibrating and reading one cell, by way of the model.
-import ./calibration { Check, Margin, Verdict, is_supported, partial_pressure }
+import ./calibration {
+  Check, Line, Margin, Verdict, is_supported, never_overstates, partial_pressure, was_on_line,
+}
 import ./model { Condition, Model, OutOfRange, RatedRange, Sensor, Standing, Traits }
 import ./units { Ambient, Days, Millibar, Millivolts, air_oxygen_per_mille }
 
@@ -82,6 +84,11 @@ pub fn Cell.calibrate(edit self, ambient: Ambient, margin: Margin) -> Outcome fa
   // given.
   claim if @written is :calibrated(held) { Model.write_calibration(calibration: held) returned _ }
 
+  // A cell that passes was on its line in air, whatever its limit. `read` relies on that.
+  claim every line: Line, limit: Int {
+    if @written is :calibrated(held) and outputs_follow(line, limit) { was_on_line(held, line) }
+  }
+
   // This comes first, so that a cell that can't finish the check doesn't keep its old calibration.
   @sensor.withdraw_calibration()
   if @written is :calibrated(_) { @written = :uncalibrated }
@@ -126,6 +133,17 @@ pub fn Cell.read(self, gas: Millibar) -> Reading fails Rejection | OutOfRange {
       and not is_supported(held, result.output, result.millibar + 1)
   }
 
+  // It never shows more oxygen than the gas has, unless the cell has risen above the line that it
+  // was on when it passed.
+  claim every line: Line {
+    if succeeds
+        and @written is :calibrated(held)
+        and was_on_line(held, line)
+        and outputs_stay_under(line) {
+      result.millibar <= gas
+    }
+  }
+
   held = match @standing() {
     :calibrated(written) => written
     :uncalibrated => fail Rejection.uncalibrated
@@ -133,9 +151,26 @@ pub fn Cell.read(self, gas: Millibar) -> Reading fails Rejection | OutOfRange {
   }
 
   output = @sensor.measure(gas * 1000, @rated)
+  prove every line: Line {
+    if was_on_line(held, line) and output.units <= line.at(1000 * gas) {
+      partial_pressure(held, output) <= gas
+    }
+  } by {
+    never_overstates(held, line, gas, output)
+  }
+
   Reading { output, millibar: partial_pressure(held, output) }
 }
 
 spec fn is_rated(rated: RatedRange, output: Millivolts) -> Bool {
   rated.low <= output <= rated.high
+}
+
+// These two are what's assumed of the C model, where a claim names them. model.tests tries both.
+spec fn outputs_follow(line: Line, limit: Int) -> Bool {
+  every Model.measure(_, oxygen, _) returned output { output.units == min(line.at(oxygen), limit) }
+}
+
+spec fn outputs_stay_under(line: Line) -> Bool {
+  every Model.measure(_, oxygen, _) returned output { output.units <= line.at(oxygen) }
 }

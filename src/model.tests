@@ -1,4 +1,5 @@
 // These tests call the real C model.
+import ./calibration { Line }
 
 const typical = Traits { air_output: 10.5, drift_per_day: 0.01, limit: 150, wear_per_day: 0.125 }
 const any_output = RatedRange { low: 0, high: 1000 }
@@ -59,4 +60,33 @@ test "the output matches a plain formula" (traits: Traits, days: Days, gas: Micr
   limit = max(traits.limit.units - days * traits.wear_per_day.units, 0)
   on_the_line = i128(traits.air_output.units) * remaining * gas / air / 1_000_000
   expect sensor.measure(gas, any_output).units == min(Int(on_the_line), limit)
+}
+
+type Change = age(Days) | limit(Millivolts)
+
+// The proof that a reading never overstates assumes this of the model.
+test "the output follows a line up to a limit, and never rises above an earlier line" (
+  traits: Traits,
+  changes: List<Change>,
+  gas: Microbar,
+) {
+  var sensor = Sensor.new(traits), earlier = List<Line>()
+  for change in changes {
+    condition = sensor.condition()
+    microvolts = traits.air_output.units * (1_000_000 - condition.drift.units)
+    output = sensor.measure(gas, any_output).units
+    if microvolts > 0 {
+      line = Line { microvolts, microbar: air * 1_000_000 }
+      claim output == min(line.at(gas), condition.limit.units)
+      earlier.push(line)
+    } else {
+      expect output == 0
+    }
+
+    claim every line in earlier { output <= line.at(gas) }
+    match change {
+      :age(days) => sensor.age(days)
+      :limit(limit) => sensor.set_limit(limit)
+    }
+  }
 }
