@@ -1,4 +1,5 @@
 // The cells of one run. Each step is carried out here, and its answer is printed.
+import io
 import ./calibration { Margin }
 import ./cell { Cell, Rejection }
 import ./model { OutOfRange, RatedRange }
@@ -57,6 +58,35 @@ fn Bench.calibrate(edit self, name: Str) -> Ending {
 }
 
 fn Bench.read(self, name: Str, gas: Millibar) -> Ending {
+  // It reads the cell that was named, once, in the gas that was asked for.
+  claim succeeds == @cells.has(name)
+  claim Cell.read.calls.size == if succeeds { 1 } else { 0 }
+  claim before Cell.read(asked, asked_gas) {
+    @cells.has(name) and identical(asked, @cells[name]) and asked_gas == gas
+  }
+
+  // All that it prints is that reading, or else why there's none.
+  claim (succeeds and result is :done) == (Cell.read returned _)
+  claim every Cell.read(_, _) returned reading {
+    io.printed() == "{name}: {reading.millibar} mbar ({reading.output} mV)\n"
+  }
+
+  claim if @cells.get(name) is some(named) and named.written is :flagged {
+    io.printed() == "{name}: reading rejected: flagged as current-limited\n"
+  }
+
+  claim if @cells.get(name) is some(named) and named.written is :uncalibrated {
+    io.printed() == "{name}: reading rejected: not calibrated\n"
+  }
+
+  claim every Cell.read(asked, _) failed e {
+    if e is OutOfRange(failure) {
+      io.printed() == "{name}: reading rejected: {describe_out_of_range(failure, asked.rated)}\n"
+    }
+  }
+
+  claim if fails { Console.print never called }
+
   found = @cells.get(name) else fail NameError.unknown(name)
   reading = found.read(gas) catch e {
     reason: Text = match e {
