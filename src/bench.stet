@@ -7,6 +7,12 @@ import ./steps { NewCell, Step }
 import ./units { Ambient, Days, Millibar, Millivolts }
 
 pub type Bench { ambient: Ambient, margin: Margin, cells: Map<Text, Cell> = Map() }
+  claim every method { @ambient == old @ambient and @margin == old @margin }
+
+  // No cell is lost or replaced.
+  claim every method {
+    every name, was in old @cells { @cells.get(name) is some(now) and now.rated == was.rated }
+  }
 
 // A step is `refused` if it shows a fault in the cell, or asks for a reading that can't be given.
 pub type Ending = done | refused
@@ -22,9 +28,42 @@ pub NameError is Shown {
   }
 }
 
-pub fn Bench.new(ambient: Ambient, margin: Margin) -> Bench { Bench { ambient, margin } }
+pub fn Bench.new(ambient: Ambient, margin: Margin) -> Bench {
+  claim result.ambient == ambient and result.margin == margin and result.cells.is_empty()
+
+  Bench { ambient, margin }
+}
 
 pub fn Bench.run(edit self, step: Step) -> Ending fails NameError {
+  // A cell's standing changes only by a step that calibrates that cell, and starts uncalibrated.
+  claim every name, now in @cells {
+    match (old @cells).get(name) {
+      some(was) => now.written == was.written or (step is :calibrate(named) and named == name)
+      none => now.written is :uncalibrated and step is :cell(named, _) and named == name
+    }
+  }
+
+  // These steps are carried out as they were written.
+  claim if step is :cell(name, options) { Bench.add(name: name, options: options) called }
+  claim if step is :calibrate(name) { Bench.calibrate(name: name) called }
+  claim if step is :read(name, gas) {
+    Bench.read(name: name, gas: gas) called and Bench.read.calls.size == 1
+  }
+
+  // Only the step `read` takes a reading, and nothing is printed around that or a rejection.
+  claim if step is :read(_, _) { Console.print.calls.size <= 1 }
+  claim every Cell.read(_, _) returned reading {
+    step is :read(name, _)
+      and io.printed() == "{name}: {reading.millibar} mbar ({reading.output} mV)\n"
+  }
+
+  claim before Cell.read(asked, asked_gas) {
+    step is :read(name, gas)
+      and (old @cells).get(name) is some(named)
+      and identical(asked, named)
+      and asked_gas == gas
+  }
+
   match step {
     :cell(name, options) => @add(name, options)
     :calibrate(name) => @calibrate(name)
@@ -36,6 +75,13 @@ pub fn Bench.run(edit self, step: Step) -> Ending fails NameError {
 }
 
 fn Bench.add(edit self, name: Str, options: NewCell) -> Ending {
+  claim succeeds == not (old @cells).has(name)
+  claim if succeeds {
+    @cells.get(name) is some(added)
+      and added.rated.low == options.rated_min
+      and added.rated.high == options.rated_max
+  }
+
   // Replacing a cell would lose its flag.
   if @cells.has(name) { fail NameError.taken(name) }
   @cells[name] = Cell.new(options.traits(), options.rated())
@@ -43,6 +89,29 @@ fn Bench.add(edit self, name: Str, options: NewCell) -> Ending {
 }
 
 fn Bench.calibrate(edit self, name: Str) -> Ending {
+  // It checks the cell that was named, once, at this run's pressure and margin.
+  claim succeeds == (old @cells).has(name)
+  claim Cell.calibrate.calls.size == if succeeds { 1 } else { 0 }
+  claim before Cell.calibrate(checked, ambient, margin) {
+    (old @cells).get(name) is some(named)
+      and identical(checked, named)
+      and ambient == old @ambient
+      and margin == old @margin
+  }
+
+  // The bench keeps the cell as the check left it, and the step is refused unless it passed.
+  claim every Cell.calibrate(checked, _, _) returned _ {
+    @cells.get(name) is some(kept) and identical(kept, checked)
+  }
+
+  claim every Cell.calibrate(checked, _, _) failed _ {
+    @cells.get(name) is some(kept) and identical(kept, checked)
+  }
+
+  claim if succeeds {
+    (result is :done) == (@cells[name].written is :calibrated(_))
+  }
+
   edit found = @cells.get(name) else fail NameError.unknown(name)
   outcome = found.calibrate(@ambient, @margin) catch e {
     return refuse(name, "calibration refused: {describe_out_of_range(e, found.rated)}")
