@@ -1,5 +1,6 @@
 // These tests run the real main, with the real C model, on a simulated machine.
 import server/scenarios { CommandResult, becomes_true, run_command, start_command }
+import ./plain_bench { Action, Gas, Limit, Name, Rating, Settings, Strength, run_plainly }
 
 fn with_tool(scene: fn()) {
   scenarios.run(main, autostart: false, files: [("steps", "cell A\ncalibrate A\n")], scene)
@@ -168,4 +169,54 @@ test "a reader that goes away ends the tool with 141" with scenarios {
     process.close_output()
     expect process.wait_for_exit(1m) == 141
   })
+}
+
+fn expect_plain_answers(settings: Settings, session: [(Name, Action)]) {
+  input = session.map(((name, action)) => action.line(name)).join("\n")
+  expected = run_plainly(settings, session)
+  with_tool(() => {
+    result = run_command("--ambient {settings.ambient} --margin {settings.margin}", input: input)
+    expect result.stdout == expected.stdout
+    expect result.stderr == expected.stderr
+    expect result.exit_code == expected.exit_code
+  })
+}
+
+test "any history of several cells gives the plain version's answers" (
+  settings: Settings,
+  first: (Strength, Rating),
+  second: (Strength, Rating),
+  drawn: List<(Name, Action)>,
+) with scenarios {
+  // Cell a starts with a check and b without one, and c is there only if a drawn step adds it.
+  var session: List<(Name, Action)> = [
+    (:a, :add(first.0, first.1)),
+    (:b, :add(second.0, second.1)),
+    (:a, :calibrate),
+  ]
+
+  // Looking at both after each step shows one that has changed the wrong cell.
+  for step in drawn { session.extend([step, (:a, :read(:oxygen)), (:b, :status)]) }
+  expect_plain_answers(settings, session)
+}
+
+// A drawn history seldom has three checks of one cell, with the right change before each.
+test "any check after any other gives the plain version's answers" with scenarios {
+  settings = each(Settings.all)
+  add = Action.add(each(Strength.all), each(Rating.all))
+  var session: List<(Name, Action)> = [(:a, add), (:b, :add(:typical, :usual)), (:b, :calibrate)]
+  for earlier in Limit.all {
+    for later in Limit.all {
+      session.extend([
+        (:a, :limit(earlier)),
+        (:a, :calibrate),
+        (:a, :limit(later)),
+        (:a, :calibrate),
+      ])
+      session.extend([(:a, :limit(:sound)), (:a, :status), (:b, :read(:oxygen))])
+      for gas in Gas.all { session.push((:a, :read(gas))) }
+    }
+  }
+
+  expect_plain_answers(settings, session)
 }

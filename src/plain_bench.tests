@@ -1,0 +1,187 @@
+// A slow, plain version of the whole command, C model included, for main.tests to compare it with.
+// It shares no code with the real one, so that one slip can't change both. Outputs are in
+// microvolts.
+
+// Each of these has only a few values, so that drawn steps often meet.
+pub type Name = a | b | c
+
+pub table Strength | air: Int | drift_ppm: Int | wear: Int {
+  typical          | 10_500   | 100            | 125
+  weak             | 1006     | 300            | 0
+  strong           | 26_000   | 0              | 50
+}
+
+// `tight` ends exactly at what a new, typical cell gives in air and in oxygen at 1013 mbar.
+pub table Rating | low: Int | high: Int {
+  usual          | 1000     | 130_000
+  tight          | 10_500   | 50_239
+  short          | 0        | 45_000
+  any_output     | 0        | 1_000_000
+}
+
+// A new, typical cell at 1013 mbar needs 47.728 mV to pass a margin of 5%.
+pub table Limit | microvolts: Int {
+  sound         | 150_000
+  just_passing  | 47_728
+  just_failing  | 47_727
+  worn          | 4000
+  dead          | 0
+}
+
+pub table Gas | millibar: Int {
+  oxygen      | 1013
+  air         | 212
+  thin        | 211
+  rich        | 1014
+  deep        | 6000
+  nitrogen    | 0
+}
+
+pub table Wait | days: Int {
+  day          | 1
+  months       | 100
+  years        | 900
+}
+
+pub table Settings | ambient: Int | margin: Int {
+  usual            | 1013         | 5
+  strict           | 1013         | 0
+  mountain         | 700          | 20
+}
+
+pub type Action = add(Strength, Rating) | calibrate | read(Gas) | age(Wait) | limit(Limit) | status
+
+// The line that asks the real command for this.
+pub fn Action.line(self, name: Name) -> Text {
+  match self {
+    :add(strength, rating) =>
+      "cell {name} --air {mv(strength.air)} --drift {percent(strength.drift_ppm)}"
+        + " --wear {mv(strength.wear)} --rated-min {mv(rating.low)} --rated-max {mv(rating.high)}"
+    :calibrate => "calibrate {name}"
+    :read(gas) => "read {name} {gas.millibar}"
+    :age(wait) => "age {name} {wait.days}"
+    :limit(limit) => "limit {name} {mv(limit.microvolts)}"
+    :status => "status {name}"
+  }
+}
+
+fn mv(microvolts: Int) -> Text { "{microvolts / 1000}.{(microvolts % 1000).zero_pad(3)}" }
+
+fn percent(ppm: Int) -> Text {
+  "{ppm / 10_000}.{(ppm % 10_000).zero_pad(4)}".without_trailing_zeros()
+}
+
+type PlainCell {
+  strength: Strength,
+  rating: Rating,
+  days: Int = 0,
+  limit: Int = 150_000,
+  is_flagged: Bool = false,
+  calibration: (Int, Int)? = none,  // Its outputs in air and in oxygen.
+}
+
+// An answer that makes the run exit with 1.
+type Refusal { answer: Text }
+
+fn PlainCell.drift_ppm(self) -> Int { min(@days * @strength.drift_ppm, 1_000_000) }
+
+fn PlainCell.measure(self, microbar: Int, refusal: Str) -> Int {
+  on_the_line = @strength.air * (1_000_000 - @drift_ppm()) * microbar / (209 * 1013 * 1_000_000)
+  output = min(on_the_line, @limit)
+  if output < @rating.low or output > @rating.high {
+    rated = "{mv(@rating.low)} to {mv(@rating.high)} mV"
+    fail Refusal { answer: "{refusal}: {mv(output)} mV is outside the rated {rated}" }
+  }
+
+  output
+}
+
+fn PlainCell.calibrate(edit self, settings: Settings) -> Text {
+  @calibration = none
+  air = @measure(209 * settings.ambient, "calibration refused")
+  oxygen = @measure(1000 * settings.ambient, "calibration refused")
+  if air == 0 {
+    fail Refusal { answer: "calibration refused: no output in air" }
+  }
+
+  outputs = "air {mv(air)} mV, oxygen {mv(oxygen)} mV, expected {mv(air * 1000 / 209)} mV"
+  shortfall = 1000 * air - 209 * oxygen
+  @is_flagged = 100 * shortfall > settings.margin * 1000 * air
+  if @is_flagged { fail Refusal { answer: "CURRENT-LIMITED: {outputs}" } }
+
+  @calibration = (air, oxygen)
+  "calibrated: {outputs}"
+}
+
+fn PlainCell.read(self, settings: Settings, gas: Int) -> Text {
+  (air, oxygen) = @calibration else fail Refusal { answer: "reading rejected: {@standing()}" }
+  output = @measure(1000 * gas, "reading rejected")
+
+  // Counting down from the true gas means that an answer above it can never match.
+  var millibar = gas
+  while millibar * oxygen > output * settings.ambient
+      or millibar * (air + 1) * 1000 > output * settings.ambient * 209 {
+    millibar -= 1
+  }
+
+  "{millibar} mbar ({mv(output)} mV)"
+}
+
+fn PlainCell.standing(self) -> Text {
+  if @is_flagged { return "flagged as current-limited" }
+  (air, oxygen) = @calibration else return "not calibrated"
+  "calibrated at {mv(air)} mV in air and {mv(oxygen)} mV in oxygen"
+}
+
+fn PlainCell.status(self) -> Text {
+  age: Text = if @days == 1 { "1 day" } else { "{@days.with_commas()} days" }
+  "{age} old, drift {percent(@drift_ppm())}%, limit {mv(@limit)} mV, {@standing()}"
+}
+
+// Returns none for a step that has no answer.
+fn PlainCell.take_step(edit self, settings: Settings, action: Action) -> Text? {
+  match action {
+    :calibrate => return @calibrate(settings)
+    :read(gas) => return @read(settings, gas.millibar)
+    :status => return @status()
+    :limit(limit) => @limit = limit.microvolts
+    :age(wait) => {
+      @days += wait.days
+      @limit = max(@limit - wait.days * @strength.wear, 0)
+    }
+    :add(_, _) => panic("adding isn't a step of one cell")
+  }
+
+  none
+}
+
+pub data Transcript { exit_code: Int = 0, stdout: Text = "", stderr: Text = "" }
+
+fn Transcript.add_mistake(edit self, index: Int, message: Str) {
+  @stderr.add("o2cell: line {index + 1}: {message}\n")
+  @exit_code = 2
+}
+
+pub fn run_plainly(settings: Settings, steps: [(Name, Action)]) -> Transcript {
+  var cells = Map<Name, PlainCell>(), transcript = Transcript {}
+  for index, (name, action) in steps {
+    if action is :add(strength, rating) {
+      if cells.has(name) {
+        transcript.add_mistake(index, "there's already a cell named {name}")
+      } else {
+        cells[name] = PlainCell { strength, rating }
+      }
+    } else if edit cells.get(name) is some(cell) {
+      answer = cell.take_step(settings, action) catch refusal {
+        transcript.exit_code = max(transcript.exit_code, 1)
+        some(refusal.answer)
+      }
+
+      if answer is some(text) { transcript.stdout.add("{name}: {text}\n") }
+    } else {
+      transcript.add_mistake(index, "there's no cell named {name}")
+    }
+  }
+
+  transcript
+}
