@@ -95,5 +95,7 @@ pub proof fn never_overstates(
   air_microbar = 209 * calibration.ambient
   prove line.microvolts * air_microbar <= above_air * line.microbar
   prove output.units * line.microbar <= line.microvolts * 1000 * gas
+
+  // Scaling the second bound lets the first one cancel the slope, which nobody knows.
   prove output.units * line.microbar * air_microbar <= line.microvolts * air_microbar * 1000 * gas
 }
