@@ -5,6 +5,7 @@
 - **Which point does a reading scale from, air or oxygen?** A cell may pass with its oxygen output a little below the line, and scaling from that output would overstate thinner gas. So a reading is the lower of the two answers.
 - **What about gas that's richer than the check?** A cell whose limit is just above its pure-oxygen output passes, and then reads low at higher pressures. The spec's check can't see that, and such readings aren't rejected.
 - **Should an oxygen output far above the line fail?** The spec only flags one that's below, so it passes.
+- **Should the check allow for outputs being cut to whole microvolts?** It doesn't, which errs toward flagging. So `--margin 0` can flag a sound cell, such as the default one, whose 50.239 mV is a fraction of a microvolt under the line.
 
 ## Rules that must always hold
 1. A cell is flagged exactly when its output in pure oxygen is more than the margin below the line from air.
@@ -19,6 +20,7 @@
 - A calibration that's refused, for an output out of range or none in air, withdraws the last calibration. It neither sets nor clears a flag.
 - A reading that's out of range leaves the calibration as it was.
 - Only a calibration flags a cell. One that has drifted or worn since it passed goes on giving readings, which are low, and a calibration never expires.
+- A model that hands over an output out of range, or a standing that wasn't the last one written to it, ends the whole run and not just that step.
 - The margin is at most 50%, since one near 80% would pass a cell whose output doesn't rise at all.
 - A name can't be used for a second cell, since that would lose the first one's flag.
 - Numbers are never rounded on the way in: one with too many decimal places is refused. So is one above 1000 mV, 100,000 mbar or 100,000 days, which keeps the arithmetic exact.
