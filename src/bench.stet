@@ -9,7 +9,7 @@ import ./units { Ambient, Days, Millibar, Millivolts }
 pub type Bench { ambient: Ambient, margin: Margin, cells: Map<Text, Cell> = Map() }
   claim every method { @ambient == old @ambient and @margin == old @margin }
 
-  // No cell is lost or replaced.
+  // No cell is lost, or given another rated range.
   claim every method {
     every name, was in old @cells { @cells.get(name) is some(now) and now.rated == was.rated }
   }
@@ -76,6 +76,7 @@ pub fn Bench.run(edit self, step: Step) -> Ending fails NameError {
 
 fn Bench.add(edit self, name: Str, options: NewCell) -> Ending {
   claim succeeds == not (old @cells).has(name)
+  claim every other, was in old @cells { @cells.get(other) is some(now) and identical(now, was) }
   claim if succeeds {
     @cells.get(name) is some(added)
       and added.rated.low == options.rated_min

@@ -18,6 +18,12 @@ claim never uses Model.flag except [Cell.calibrate]
 claim never uses Model.standing except [Cell.standing]
 claim never uses Model.measure except [Cell.calibrate, Cell.read]
 
+// Nor does anything make, check or read a cell except by the step for that.
+claim never uses Model.new except [Cell.new]
+claim never uses Cell.new except [Bench.add]
+claim never uses Cell.calibrate except [Bench.calibrate]
+claim never uses Cell.read except [Bench.read]
+
 // Calibrates and reads modeled oxygen cells, by one step on each line of FILE or standard input.
 // The step `help` lists the others.
 data Options {
