@@ -135,6 +135,20 @@ test "a mistake is reported by its line, and changes nothing" with scenarios {
   })
 }
 
+// On a terminal, this name would show as "A: calibrated", and hide the rest of its line.
+test "a name that could hide a cell's flag is refused" with scenarios {
+  name = "A:\u{1b}[Ccalibrated\u{1b}[8m"
+  stderr = """
+    o2cell: line 1: NAME can't have a control character
+    o2cell: line 2: NAME can't have a control character
+
+    """
+  with_tool(() => {
+    expect run_command("", input: "cell {name} --limit 40\ncalibrate {name}\n")
+      == CommandResult { exit_code: 2, stderr }
+  })
+}
+
 test "help lists the steps, or one step's options" with scenarios {
   with_tool(() => {
     result = run_command("", input: "help\nhelp cell\n")
