@@ -149,6 +149,42 @@ test "a name that could hide a cell's flag is refused" with scenarios {
   })
 }
 
+// Each kind of character that acts on a terminal, and then some that only look odd.
+const odd_characters: List<Text> = [
+  "\u{0}",
+  "\u{8}",
+  "\u{b}",
+  "\u{1b}",
+  "\u{7f}",
+  "\u{9b}",
+  "\u{2028}",
+  "\u{202e}",
+  "é",
+  "氧",
+  ":",
+]
+
+test "whatever is typed, nothing that's printed can act on a terminal" (drawn: Text)
+    with scenarios {
+  var input = ""
+  for odd in odd_characters {
+    word = "A{odd}{drawn}"
+    for step in ["cell", "read", "calibrate", "status", "age", "limit", "help", ""] {
+      input.add("{step} {word}\n{step} {word} 500\n{step} B --{word}\n")
+    }
+  }
+
+  with_tool(() => {
+    result = run_command("", input: input)
+    for printed in [result.stdout, result.stderr] {
+      expect printed.chars.all(c => c == '\n' or not c.is_unsafe_to_print())
+    }
+
+    // Refusing every name wouldn't do.
+    if drawn.is_empty() { expect result.stdout.contains("Aé: {sound}") }
+  })
+}
+
 test "help lists the steps, or one step's options" with scenarios {
   with_tool(() => {
     result = run_command("", input: "help\nhelp cell\n")
