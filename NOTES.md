@@ -23,4 +23,5 @@
 - A model that hands over an output out of range, or a standing that wasn't the last one written to it, ends the whole run and not just that step.
 - The margin is at most 50%, since one near 80% would pass a cell whose output doesn't rise at all.
 - A name can't be used for a second cell, since that would lose the first one's flag.
+- A name can't have a control character or a mark that changes the direction of text, since either could hide an answer on a terminal.
 - Numbers are never rounded on the way in: one with too many decimal places is refused. So is one above 1000 mV, 100,000 mbar or 100,000 days, which keeps the arithmetic exact.

@@ -139,8 +139,8 @@ test "a mistake is reported by its line, and changes nothing" with scenarios {
 test "a name that could hide a cell's flag is refused" with scenarios {
   name = "A:\u{1b}[Ccalibrated\u{1b}[8m"
   stderr = """
-    o2cell: line 1: NAME can't have a control character
-    o2cell: line 2: NAME can't have a control character
+    o2cell: line 1: NAME: can't have a control character
+    o2cell: line 2: NAME: can't have a control character
 
     """
   with_tool(() => {

@@ -3,13 +3,17 @@ import cli
 import ./model { RatedRange, Traits }
 import ./units { Days, Millibar, Millivolts, Percent }
 
+// Every answer starts with its cell's name, so one that acted on a terminal could hide the rest.
+pub type Name = Text
+  where it.chars.all(c => not c.is_unsafe_to_print()), "can't have a control character"
+
 pub type Step =
-  | cell(name: Text, NewCell)                  // put a new cell on the bench
-  | calibrate(name: Text)                      // expose it to air, and then to pure oxygen
-  | read(name: Text, millibar: Millibar)       // read it in a gas that has this much oxygen
-  | age(name: Text, days: Days)                // let time pass for it
-  | limit(name: Text, millivolts: Millivolts)  // set the most that it can give now
-  | status(name: Text)                         // show its age, drift, limit and calibration
+  | cell(name: Name, NewCell)                  // put a new cell on the bench
+  | calibrate(name: Name)                      // expose it to air, and then to pure oxygen
+  | read(name: Name, millibar: Millibar)       // read it in a gas that has this much oxygen
+  | age(name: Name, days: Days)                // let time pass for it
+  | limit(name: Name, millivolts: Millivolts)  // set the most that it can give now
+  | status(name: Name)                         // show its age, drift, limit and calibration
 
 pub data NewCell {
   air: Millivolts = 10.5,       // its output in air at 1013 mbar
