@@ -185,6 +185,14 @@ test "whatever is typed, nothing that's printed can act on a terminal" (drawn: T
   })
 }
 
+test "steps after a comment aren't skipped quietly when lines end with CR alone" with scenarios {
+  stderr = "o2cell: line 1: it has a line break that isn't LF or CR LF\n"
+  with_tool(() => {
+    expect run_command("", input: "# today\rcell A --limit 40\rcalibrate A\r")
+      == CommandResult { exit_code: 2, stderr }
+  })
+}
+
 test "help lists the steps, or one step's options" with scenarios {
   with_tool(() => {
     result = run_command("", input: "help\nhelp cell\n")
