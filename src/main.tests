@@ -193,6 +193,51 @@ test "steps after a comment aren't skipped quietly when lines end with CR alone"
   })
 }
 
+table Content    | line: Str {
+  blank          | ""
+  comment        | "# a note"
+  step           | "status A"
+  commented_step | "calibrate A # a note"
+}
+
+// Everything that Unicode counts as ending a line, and a CR LF that was converted twice.
+table LineEnd  | characters: Str | is_usual: Bool = false {
+  lf           | "\n"            | true
+  cr_lf        | "\r\n"          | true
+  cr_cr_lf     | "\r\r\n"        | true
+  cr           | "\r"
+  vertical_tab | "\u{b}"
+  form_feed    | "\u{c}"
+  next_line    | "\u{85}"
+  line         | "\u{2028}"
+  paragraph    | "\u{2029}"
+}
+
+fn expect_no_step_is_lost(lines: [(Content, LineEnd)]) {
+  var input = "cell A\n", with_lf = "cell A\n"
+  for (content, end) in lines {
+    input.add("{content.line}{end.characters}")
+    with_lf.add("{content.line}\n")
+  }
+
+  with_tool(() => {
+    result = run_command("", input: input)
+    if result != run_command("", input: with_lf) {
+      expect result.exit_code == 2 and result.stderr.starts_with("o2cell: line ")
+      expect lines.any(((_, end)) => not end.is_usual)
+    }
+  })
+}
+
+test "however a line ends, the next step is taken or a mistake is reported" with scenarios {
+  expect_no_step_is_lost([(each(Content.all), each(LineEnd.all)), (:step, :lf)])
+}
+
+test "no mix of line endings loses a step quietly" (lines: List<(Content, LineEnd)>)
+    with scenarios {
+  expect_no_step_is_lost(lines)
+}
+
 test "help lists the steps, or one step's options" with scenarios {
   with_tool(() => {
     result = run_command("", input: "help\nhelp cell\n")
