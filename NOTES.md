@@ -24,4 +24,5 @@
 - The margin is at most 50%, since one near 80% would pass a cell whose output doesn't rise at all.
 - A name can't be used for a second cell, since that would lose the first one's flag.
 - A name can't have a control character or a mark that changes the direction of text, since either could hide an answer on a terminal.
+- A line is UTF-8, even in its comment, and ends with LF or CR LF. Any other line break inside it is a mistake, since a comment would swallow the steps after it.
 - Numbers are never rounded on the way in: one with too many decimal places is refused. So is one above 1000 mV, 100,000 mbar or 100,000 days, which keeps the arithmetic exact.

@@ -44,6 +44,10 @@ const exit_output_lost: u8 = 3
 
 fn run_line(edit cells: Bench, line_number: Int, line: [u8]) -> u8 {
   text = line.utf8() else return report_mistake(line_number, "it isn't UTF-8")
+  if steps.has_line_break(text) {
+    return report_mistake(line_number, "it has a line break that isn't LF or CR LF")
+  }
+
   parsed = steps.parse(text) catch e {
     if e.reason is not :help { return report_mistake(line_number, "{e}") }
     for help_line in e.help { Console.line(help_line) }

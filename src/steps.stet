@@ -41,6 +41,11 @@ pub fn NewCell.traits(self) -> Traits {
 
 pub fn NewCell.rated(self) -> RatedRange { RatedRange { low: @rated_min, high: @rated_max } }
 
+// Whether an editor may show this as several lines, so that a comment in it would hide steps.
+pub fn has_line_break(line: Str) -> Bool {
+  line.trim().chars.any(c => c is '\r' | '\u{b}' | '\u{c}' | '\u{85}' | '\u{2028}' | '\u{2029}')
+}
+
 // Returns none for a line that's blank or a comment.
 pub fn parse(line: Str) -> Step? fails cli.Error {
   words = line.words().list()
