@@ -29,6 +29,9 @@ expect_text out 'A: reading rejected: flagged as current-limited'
 if [ -w /dev/full ]; then
   expect_exit 3 sh -c '"$PROGRAM" worn > /dev/full'
   expect_text err 'output was lost'
+
+  expect_exit 3 sh -c '"$PROGRAM" --help > /dev/full'
+  expect_text err 'output was lost'
 fi
 
 expect_exit 2 "$PROGRAM" missing
