@@ -78,6 +78,9 @@ fn run(options: Options) -> u8 {
 }
 
 fn main() -> u8 {
+  // However the run ends, it exits with 3 unless its output is known to have been written.
+  claim result == 3 or last Stdout.flush returned :done
+
   options = cli.read<Options>("o2cell") catch e { return cli.report(e) }
   exit_code = run(options) catch e { io.report(exit_bad_input, "o2cell: {e}") }
   if Stdout.flush() is :failed(_) {
