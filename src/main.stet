@@ -77,12 +77,17 @@ fn run(options: Options) -> u8 {
   exit_code
 }
 
+fn run_command_line() -> u8 {
+  // If cli.read printed the help, it would quit before main could check the output.
+  options = cli.read<Options>("o2cell", prints_help: false) catch e { return cli.report(e) }
+  run(options) catch e { io.report(exit_bad_input, "o2cell: {e}") }
+}
+
 fn main() -> u8 {
   // However the run ends, it exits with 3 unless its output is known to have been written.
   claim result == 3 or last Stdout.flush returned :done
 
-  options = cli.read<Options>("o2cell") catch e { return cli.report(e) }
-  exit_code = run(options) catch e { io.report(exit_bad_input, "o2cell: {e}") }
+  exit_code = run_command_line()
   if Stdout.flush() is :failed(_) {
     return io.report(exit_output_lost, "o2cell: output was lost")
   }
