@@ -2,7 +2,7 @@
 import io
 import ./calibration { Margin }
 import ./cell { Cell, Rejection }
-import ./model { OutOfRange, RatedRange }
+import ./model { Model, OutOfRange, RatedRange }
 import ./steps { NewCell, Step }
 import ./units { Ambient, Days, Millibar, Millivolts }
 
@@ -49,6 +49,10 @@ pub fn Bench.run(edit self, step: Step) -> Ending fails NameError {
   claim if step is :read(name, gas) {
     Bench.read(name: name, gas: gas) called and Bench.read.calls.size == 1
   }
+
+  // A check or a reading takes the cell as it is, since lifting its limit would hide its wear.
+  claim before Model.set_limit(_, given) { step is :limit(_, limit) and given == limit }
+  claim before Model.age(_, given) { step is :age(_, days) and given == days }
 
   // Only the step `read` takes a reading, and nothing is printed around that or a rejection.
   claim if step is :read(_, _) { Console.print.calls.size <= 1 }
