@@ -1,11 +1,13 @@
 # Notes
 
 ## Open questions
+- **Should gas that's richer than the check get a reading?** It does, and the reading can be far too low, with no warning. A default cell that's 830 days old passes with a perfect check, and then shows 1016 mbar in 1600. One with `--limit 48` passes within the margin, and shows 967 in any richer gas. The spec's check can't see that. The alternative is to reject or mark any output at or above the one in the check, which includes every reading above ambient pressure.
+- **Should a calibration expire?** It doesn't, and only a calibration flags a cell. A default cell that passed when new shows 504 mbar in 1300 after 1000 days. The alternative is to reject readings after a set number of days.
+- **Should `--ambient` have a floor?** It takes any pressure from 1 mbar, and a low one hides wear. With `--ambient 101`, which is kilopascals typed by mistake, a cell with `--limit 10` passes and then shows 201 mbar in 1300. The alternative is to refuse a pressure that no workshop has.
 - **Should a cell be remembered from one run to the next?** The spec has the model keep its state "between calls", so it lasts for one run. A new run has no calibration, so it reports nothing until the cell passes again.
 - **Which point does a reading scale from, air or oxygen?** A cell may pass with its oxygen output a little below the line, and scaling from that output would overstate thinner gas. So a reading is the lower of the two answers.
-- **What about gas that's richer than the check?** A cell whose limit is just above its pure-oxygen output passes, and then reads low at higher pressures. The spec's check can't see that, and such readings aren't rejected.
 - **Should an oxygen output far above the line fail?** The spec only flags one that's below, so it passes.
-- **Should the check allow for outputs being cut to whole microvolts?** It doesn't, which errs toward flagging. So `--margin 0` can flag a sound cell, such as the default one, whose 50.239 mV is a fraction of a microvolt under the line.
+- **Should the check allow for outputs being cut to whole microvolts?** It doesn't, which errs toward flagging. So `--margin 0` flags nearly every new, sound cell, such as the default one, whose 50.239 mV is a fraction of a microvolt under the line. A margin of 0.01 passes it.
 
 ## Rules that must always hold
 1. A cell is flagged exactly when its output in pure oxygen is more than the margin below the line from air.
@@ -20,9 +22,10 @@
 - A calibration that's refused, for an output out of range or none in air, withdraws the last calibration. It neither sets nor clears a flag.
 - A reading that's out of range leaves the calibration as it was.
 - Only a calibration flags a cell. One that has drifted or worn since it passed goes on giving readings, which are low, and a calibration never expires.
+- A `calibrate` line that has a mistake isn't a check, so the cell keeps its last calibration.
 - A model that hands over an output out of range, or a standing that wasn't the last one written to it, ends the whole run and not just that step.
 - The margin is at most 50%, since one near 80% would pass a cell whose output doesn't rise at all.
-- A name can't be used for a second cell, since that would lose the first one's flag.
+- A name can't be used for a second cell, since that would lose the first one's flag. Names are compared exactly, so `a` and `A` are two cells.
 - A name can't have a control character or a mark that changes the direction of text, since either could hide an answer on a terminal.
 - A line is UTF-8, even in its comment, and ends with LF or CR LF. Any other line break inside it is a mistake, since a comment would swallow the steps after it.
 - Numbers are never rounded on the way in: one with too many decimal places is refused. So is one above 1000 mV, 100,000 mbar or 100,000 days, which keeps the arithmetic exact.
