@@ -74,6 +74,64 @@ test "a cell that wears out is flagged at its next calibration" with scenarios {
   })
 }
 
+test "a reading in gas that's richer than the check is marked" with scenarios {
+  input = """
+    cell A
+    age A 830
+    calibrate A
+    read A 700
+    read A 1600
+    age A 2
+    read A 1600
+    """
+  stdout = """
+    A: calibrated: air 9.628 mV, oxygen 46.069 mV, expected 46.066 mV
+    A: 699 mbar (31.834 mV)
+    A: at least 1016 mbar (46.250 mV), unchecked above 1013 mbar
+    A: at least 1011 mbar (46.000 mV), unchecked above 1013 mbar
+
+    """
+  with_tool(() => {
+    expect run_command("", input: input) == CommandResult { stdout }
+  })
+}
+
+test "the mark starts at exactly 90% of the check's output, whatever the margin" with scenarios {
+  margin = each(1, 5, 20)
+  input = """
+    cell A --limit 50
+    calibrate A
+    limit A 45
+    read A 1300
+    limit A 44.999
+    read A 1300
+    """
+  stdout = """
+    A: calibrated: air 10.500 mV, oxygen 50.000 mV, expected 50.239 mV
+    A: at least 907 mbar (45.000 mV), unchecked above 1013 mbar
+    A: 907 mbar (44.999 mV)
+
+    """
+  with_tool(() => {
+    expect run_command("--margin {margin}", input: input) == CommandResult { stdout }
+  })
+}
+
+// 90% of 24.797 mV is 22.3173 mV, so rounding that would mark the first reading too.
+test "a sound cell is marked too, with the pressure of its calibration" with scenarios {
+  input = "cell A\ncalibrate A\nread A 450\nread A 451\nread A 1300\n"
+  stdout = """
+    A: calibrated: air 5.182 mV, oxygen 24.797 mV, expected 24.794 mV
+    A: 449 mbar (22.317 mV)
+    A: at least 450 mbar (22.367 mV), unchecked above 500 mbar
+    A: at least 1299 mbar (64.472 mV), unchecked above 500 mbar
+
+    """
+  with_tool(() => {
+    expect run_command("--ambient 500", input: input) == CommandResult { stdout }
+  })
+}
+
 test "every step needs a cell that exists" with scenarios {
   step = each("calibrate B", "read B 1", "age B 1", "limit B 1", "status B")
   with_tool(() => {
