@@ -1,7 +1,7 @@
 // The cells of one run. Each step is carried out here, and its answer is printed.
 import io
 import ./calibration { Margin }
-import ./cell { Cell, Rejection }
+import ./cell { Cell, Reading, Rejection }
 import ./model { Model, OutOfRange, RatedRange }
 import ./steps { NewCell, Step }
 import ./units { Ambient, Days, Millibar, Millivolts }
@@ -56,9 +56,8 @@ pub fn Bench.run(edit self, step: Step) -> Ending fails NameError {
 
   // Only the step `read` takes a reading, and nothing is printed around that or a rejection.
   claim if step is :read(_, _) { Console.print.calls.size <= 1 }
-  claim every Cell.read(_, _) returned reading {
-    step is :read(name, _)
-      and io.printed() == "{name}: {reading.millibar} mbar ({reading.output} mV)\n"
+  claim every Cell.read(asked, _) returned reading {
+    step is :read(name, _) and has_printed_reading(name, asked, reading)
   }
 
   claim before Cell.read(asked, asked_gas) {
@@ -141,9 +140,7 @@ fn Bench.read(self, name: Str, gas: Millibar) -> Ending {
 
   // All that it prints is that reading, or else why there's none.
   claim (succeeds and result is :done) == (Cell.read returned _)
-  claim every Cell.read(_, _) returned reading {
-    io.printed() == "{name}: {reading.millibar} mbar ({reading.output} mV)\n"
-  }
+  claim every Cell.read(asked, _) returned reading { has_printed_reading(name, asked, reading) }
 
   claim if @cells.get(name) is some(named) and named.written is :flagged {
     io.printed() == "{name}: reading rejected: flagged as current-limited\n"
@@ -173,6 +170,18 @@ fn Bench.read(self, name: Str, gas: Millibar) -> Ending {
   }
 
   report(name, "{reading.millibar} mbar ({reading.output} mV)")
+}
+
+// A reading is marked exactly when its output is 90% or more of the one in oxygen, in the cell's
+// last calibration.
+spec fn has_printed_reading(name: Str, asked: Cell, reading: Reading) -> Bool {
+  asked.written is :calibrated(held)
+    and if 100 * reading.output.units >= 90 * held.oxygen.units {
+      io.printed()
+        == "{name}: at least {reading.millibar} mbar ({reading.output} mV), unchecked above {held.ambient} mbar\n"
+    } else {
+      io.printed() == "{name}: {reading.millibar} mbar ({reading.output} mV)\n"
+    }
 }
 
 fn Bench.age(edit self, name: Str, days: Days) -> Ending {

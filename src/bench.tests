@@ -30,3 +30,23 @@ test "a calibration reaches the model before any reading is reported" (
     not is_reading(line) or model.Model.write_calibration returned _
   }
 }
+
+// Limits on both sides of what a default cell gives in oxygen, and gases that it's rated for.
+type NearLimit = Millivolts where 20 <= it <= 80
+type RatedGas = Int where 21 <= it <= 2600
+
+test "a cell that has just passed shows the gas to within 1 mbar, or else says that it may not" (
+  limit: NearLimit,
+  margin: Margin,
+  gases: List<RatedGas>,
+) {
+  var bench = Bench.new(1013, margin)
+  _ = bench.run(:cell("A", NewCell { limit }))
+  if bench.run(:calibrate("A")) is :refused { return }
+  for gas in gases {
+    _ = bench.run(:read("A", gas))
+    call = Console.print.calls.last() else panic("a reading is printed")
+    starts: List<Text> = ["A: {gas} mbar", "A: {gas - 1} mbar", "A: at least "]
+    expect starts.any(start => call.args.t.starts_with(start))
+  }
+}

@@ -28,10 +28,13 @@ pub table Limit | microvolts: Int {
   dead          | 0
 }
 
+// A new, typical cell at 1013 mbar reaches 90% of its output in oxygen at 912 mbar.
 pub table Gas | millibar: Int {
   oxygen      | 1013
   air         | 212
   thin        | 211
+  unmarked    | 911
+  marked      | 912
   rich        | 1014
   deep        | 6000
   nitrogen    | 0
@@ -124,7 +127,9 @@ fn PlainCell.read(self, settings: Settings, gas: Int) -> Text {
     millibar -= 1
   }
 
-  "{millibar} mbar ({mv(output)} mV)"
+  reading = "{millibar} mbar ({mv(output)} mV)"
+  if 10 * (oxygen - output) > oxygen { return reading }
+  "at least {reading}, unchecked above {settings.ambient} mbar"
 }
 
 fn PlainCell.standing(self) -> Text {
