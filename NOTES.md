@@ -1,7 +1,6 @@
 # Notes
 
 ## Open questions
-- **Should gas that's richer than the check get a reading?** It does, and the reading can be far too low, with no warning. A default cell that's 830 days old passes with a perfect check, and then shows 1016 mbar in 1600. One with `--limit 48` passes within the margin, and shows 967 in any richer gas. The spec's check can't see that. The alternative is to reject or mark any output at or above the one in the check, which includes every reading above ambient pressure.
 - **Should a calibration expire?** It doesn't, and only a calibration flags a cell. A default cell that passed when new shows 504 mbar in 1300 after 1000 days. The alternative is to reject readings after a set number of days.
 - **Should `--ambient` have a floor?** It takes any pressure from 1 mbar, and a low one hides wear. With `--ambient 101`, which is kilopascals typed by mistake, a cell with `--limit 10` passes and then shows 201 mbar in 1300. The alternative is to refuse a pressure that no workshop has.
 - **Should a cell be remembered from one run to the next?** The spec has the model keep its state "between calls", so it lasts for one run. A new run has no calibration, so it reports nothing until the cell passes again.
@@ -13,8 +12,9 @@
 1. A cell is flagged exactly when its output in pure oxygen is more than the margin below the line from air.
 2. I get no reading from a flagged cell until it passes a fresh calibration.
 3. I get no reading from a cell before its calibration has been written to the model.
-4. A reading never shows more oxygen than the gas has. It's in whole millibar, rounded down.
+4. Marked or not, a reading never shows more oxygen than the gas has. It's in whole millibar, rounded down.
 5. An output outside the cell's rated range never becomes a reading or a calibration.
+6. A reading is marked exactly when its output is at least 90% of the oxygen output in the calibration that it was converted by.
 
 ## Other rules
 - Air is taken to be 20.9% oxygen, and both gases to be dry.

@@ -169,7 +169,11 @@ fn Bench.read(self, name: Str, gas: Millibar) -> Ending {
     return refuse(name, "reading rejected: {reason}")
   }
 
-  report(name, "{reading.millibar} mbar ({reading.output} mV)")
+  shown = "{reading.millibar} mbar ({reading.output} mV)"
+  match reading.unchecked_above {
+    some(ambient) => report(name, "at least {shown}, unchecked above {ambient} mbar")
+    none => report(name, shown)
+  }
 }
 
 // A reading is marked exactly when its output is 90% or more of the one in oxygen, in the cell's

@@ -62,6 +62,12 @@ pub fn partial_pressure(calibration: Calibration, output: Millivolts) -> Int {
   min(by_air, by_oxygen)
 }
 
+// Whether the cell's limit could be what's holding this output down, for all that the check showed.
+// The band starts below the output in oxygen, because a limit goes on falling after the check.
+pub fn is_unchecked(calibration: Calibration, output: Millivolts) -> Bool {
+  10 * output.units >= 9 * calibration.oxygen.units
+}
+
 // Whether the output stands for at least this many millibar, by both points of the calibration.
 pub spec fn is_supported(calibration: Calibration, output: Millivolts, millibar: Int) -> Bool {
   millibar * calibration.oxygen.units <= output.units * calibration.ambient

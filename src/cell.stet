@@ -1,6 +1,7 @@
 // Calibrating and reading one cell, by way of the model.
 import ./calibration {
-  Check, Line, Margin, Verdict, is_supported, never_overstates, partial_pressure, was_on_line,
+  Check, Line, Margin, Verdict, is_supported, is_unchecked, never_overstates, partial_pressure,
+  was_on_line,
 }
 import ./model { Condition, Model, OutOfRange, RatedRange, Sensor, Standing, Traits }
 import ./units { Ambient, Days, Millibar, Millivolts, air_oxygen_per_mille }
@@ -21,7 +22,13 @@ pub type Cell {
   claim every method { @rated == old @rated }
 
 pub data Outcome { check: Check, verdict: Verdict }
-pub data Reading { output: Millivolts, millibar: Int }
+
+pub data Reading {
+  output: Millivolts,
+  millibar: Int,
+  unchecked_above: Ambient?,  // The calibration's pressure, if the gas may be far richer than this.
+}
+
 pub type Rejection = uncalibrated | flagged
 
 pub fn Cell.new(traits: Traits, rated: RatedRange) -> Cell {
@@ -144,6 +151,17 @@ pub fn Cell.read(self, gas: Millibar) -> Reading fails Rejection | OutOfRange {
     }
   }
 
+  // Without a mark, it isn't held down by a limit that's still 90% or more of the check's output.
+  claim every line: Line, limit: Int {
+    if succeeds
+        and result.unchecked_above is none
+        and @written is :calibrated(held)
+        and outputs_follow(line, limit)
+        and 100 * limit >= 90 * held.oxygen.units {
+      result.output.units == line.at(1000 * gas)
+    }
+  }
+
   held = match @standing() {
     :calibrated(written) => written
     :uncalibrated => fail Rejection.uncalibrated
@@ -159,7 +177,11 @@ pub fn Cell.read(self, gas: Millibar) -> Reading fails Rejection | OutOfRange {
     never_overstates(held, line, gas, output)
   }
 
-  Reading { output, millibar: partial_pressure(held, output) }
+  Reading {
+    output,
+    millibar: partial_pressure(held, output),
+    unchecked_above: if is_unchecked(held, output) { held.ambient } else { none },
+  }
 }
 
 spec fn is_rated(rated: RatedRange, output: Millivolts) -> Bool {

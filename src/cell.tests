@@ -16,7 +16,7 @@ test "there's no reading until a calibration has been written" {
   expect Model.measure never called
 
   expect cell.verdict() == :passed(Check { air: 10.5, oxygen: 50.239, ambient: 1013 })
-  expect cell.read(1013) == Reading { output: 50.239, millibar: 1012 }
+  expect cell.read(1013) == Reading { output: 50.239, millibar: 1012, unchecked_above: 1013 }
 }
 
 test "a flagged cell is rejected until it passes a fresh calibration" {
@@ -75,7 +75,7 @@ test "a weak cell in rich gas doesn't read above it" {
   var cell = Cell.new(Traits { ..typical, air_output: 1.006 }, RatedRange { low: 1, high: 130 })
   cell.age(3)
   expect cell.verdict() is :passed(_)
-  expect cell.read(6000) == Reading { output: 28.501, millibar: 5998 }
+  expect cell.read(6000) == Reading { output: 28.501, millibar: 5998, unchecked_above: 1013 }
 }
 
 type Action = calibrate(Ambient) | read(Millibar) | age(Days) | limit(Millivolts)

@@ -7,12 +7,13 @@ fn with_tool(scene: fn()) {
 }
 
 const sound = "calibrated: air 10.500 mV, oxygen 50.239 mV, expected 50.239 mV"
+const deep = "at least 1299 mbar (64.472 mV), unchecked above 1013 mbar"
 
 test "a sound cell is calibrated, and then read" with scenarios {
   with_tool(() => {
     expect run_command("steps") == CommandResult { stdout: "A: {sound}\n" }
     expect run_command("", input: "cell A\ncalibrate A\n\nread A 1300 # at depth")
-      == CommandResult { stdout: "A: {sound}\nA: 1299 mbar (64.472 mV)\n" }
+      == CommandResult { stdout: "A: {sound}\nA: {deep}\n" }
     expect run_command("") == CommandResult {}
   })
 }

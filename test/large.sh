@@ -10,7 +10,7 @@ awk 'BEGIN {
 code=0
 "$PROGRAM" steps > out || code=$?
 [ "$code" = 1 ]
-[ "$(grep -c '[02468]: 1299 mbar (64.472 mV)$' out)" = 100000 ]
+[ "$(grep -c '[02468]: at least 1299 mbar (64.472 mV), unchecked above 1013 mbar$' out)" = 100000 ]
 [ "$(grep -c '[13579]: reading rejected: flagged as current-limited$' out)" = 100000 ]
 
 "$PROGRAM" --ambient 100000 --margin 50 > out <<END
@@ -22,6 +22,6 @@ status A
 END
 diff - out <<END
 A: calibrated: air 197.433 mV, oxygen 944.657 mV, expected 944.655 mV
-A: 99999 mbar (944.657 mV)
+A: at least 99999 mbar (944.657 mV), unchecked above 100000 mbar
 A: 100,000 days old, drift 100%, limit 0.000 mV, calibrated at 197.433 mV in air and 944.657 mV in oxygen
 END

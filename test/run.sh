@@ -20,7 +20,7 @@ expect_text() {
 
 printf 'cell A\ncalibrate A\nread A 1300\n' > sound
 expect_exit 0 "$PROGRAM" sound
-expect_text out 'A: 1299 mbar (64.472 mV)'
+expect_text out 'A: at least 1299 mbar (64.472 mV), unchecked above 1013 mbar'
 
 printf 'cell A --limit 40\ncalibrate A\nread A 1300\n' > worn
 expect_exit 1 "$PROGRAM" < worn
