@@ -133,6 +133,66 @@ test "a sound cell is marked too, with the pressure of its calibration" with sce
   })
 }
 
+test "an old calibration gives no reading, and a flag outlasts it" with scenarios {
+  input = """
+    cell A
+    calibrate A
+    age A 1000
+    read A 1300
+    calibrate A
+    age A 1000
+    read A 1300
+    status A
+    """
+  stdout = """
+    A: {sound}
+    A: reading rejected: calibration expired
+    A: CURRENT-LIMITED: air 9.450 mV, oxygen 25.000 mV, expected 45.215 mV
+    A: reading rejected: flagged as current-limited
+    A: 2,000 days old, drift 20%, limit 0.000 mV, flagged as current-limited
+
+    """
+  with_tool(() => {
+    expect run_command("", input: input) == CommandResult { exit_code: 1, stdout }
+  })
+}
+
+test "a calibration lasts for 30 of its own cell's days, from when it passed" with scenarios {
+  input = """
+    cell A
+    cell B
+    age A 100
+    calibrate A
+    calibrate B
+    age A 20
+    age A 10
+    read A 700
+    age A 1
+    read A 700
+    read A 5000
+    status A
+    read B 700
+    calibrate A
+    age A 30
+    read A 700
+    """
+  stdout = """
+    A: calibrated: air 10.395 mV, oxygen 49.736 mV, expected 49.736 mV
+    B: {sound}
+    A: 697 mbar (34.264 mV)
+    A: reading rejected: calibration expired
+    A: reading rejected: calibration expired
+    A: 131 days old, drift 1.31%, limit 133.625 mV, calibration expired
+    B: 699 mbar (34.716 mV)
+    A: calibrated: air 10.362 mV, oxygen 49.581 mV, expected 49.578 mV
+    A: 697 mbar (34.157 mV)
+
+    """
+  with_tool(() => {
+    expect run_command("", input: input) == CommandResult { exit_code: 1, stdout }
+  })
+}
+
 test "every step needs a cell that exists" with scenarios {
   step = each("calibrate B", "read B 1", "age B 1", "limit B 1", "status B")
   with_tool(() => {
