@@ -1,6 +1,6 @@
 // These tests run the real main, with the real C model, on a simulated machine.
 import server/scenarios { CommandResult, becomes_true, run_command, start_command }
-import ./plain_bench { Action, Gas, Limit, Name, Rating, Settings, Strength, run_plainly }
+import ./plain_bench { Action, Gas, Limit, Name, Rating, Settings, Strength, Wait, run_plainly }
 
 fn with_tool(scene: fn()) {
   scenarios.run(main, autostart: false, files: [("steps", "cell A\ncalibrate A\n")], scene)
@@ -437,6 +437,30 @@ test "any check after any other gives the plain version's answers" with scenario
       ])
       session.extend([(:a, :limit(:sound)), (:a, :status), (:b, :read(:oxygen))])
       for gas in Gas.all { session.push((:a, :read(gas))) }
+    }
+  }
+
+  expect_plain_answers(settings, session)
+}
+
+// Whatever comes between two waits, only a pass of the same cell may restart its count.
+test "any step between two waits gives the plain version's answers" with scenarios {
+  settings = each(Settings.all)
+  between = each<List<(Name, Action)>>(
+    [(:a, :status), (:a, :read(:air)), (:a, :limit(:sound)), (:a, :add(:typical, :usual))],
+    [(:b, :age(:months)), (:b, :calibrate)],
+    [(:a, :calibrate)],
+    [(:a, :limit(:worn)), (:a, :calibrate)],
+    [(:a, :limit(:dead)), (:a, :calibrate)],
+  )
+
+  var session: List<(Name, Action)> = [(:a, :add(:strong, :usual)), (:b, :add(:strong, :usual))]
+  for earlier in Wait.all {
+    for later in Wait.all {
+      session.extend([(:a, :limit(:sound)), (:a, :calibrate), (:a, :age(earlier))])
+      session.extend(between)
+      session.extend([(:a, :age(later)), (:a, :status), (:b, :status)])
+      session.extend([(:a, :read(:oxygen)), (:a, :read(:nitrogen))])
     }
   }
 

@@ -41,7 +41,9 @@ pub table Gas | millibar: Int {
 }
 
 pub table Wait | days: Int {
+  no_time      | 0
   day          | 1
+  month        | 30
   months       | 100
   years        | 900
 }
@@ -81,12 +83,15 @@ type PlainCell {
   limit: Int = 150_000,
   is_flagged: Bool = false,
   calibration: (Int, Int)? = none,  // Its outputs in air and in oxygen.
+  passed_on_day: Int = 0,
 }
 
 // An answer that makes the run exit with 1.
 type Refusal { answer: Text }
 
 fn PlainCell.drift_ppm(self) -> Int { min(@days * @strength.drift_ppm, 1_000_000) }
+
+fn PlainCell.last_good_day(self) -> Int { @passed_on_day + 30 }
 
 fn PlainCell.measure(self, microbar: Int, refusal: Str) -> Int {
   on_the_line = @strength.air * (1_000_000 - @drift_ppm()) * microbar / (209 * 1013 * 1_000_000)
@@ -113,11 +118,16 @@ fn PlainCell.calibrate(edit self, settings: Settings) -> Text {
   if @is_flagged { fail Refusal { answer: "CURRENT-LIMITED: {outputs}" } }
 
   @calibration = (air, oxygen)
+  @passed_on_day = @days
   "calibrated: {outputs}"
 }
 
 fn PlainCell.read(self, settings: Settings, gas: Int) -> Text {
   (air, oxygen) = @calibration else fail Refusal { answer: "reading rejected: {@standing()}" }
+  if @days > @last_good_day() {
+    fail Refusal { answer: "reading rejected: calibration expired" }
+  }
+
   output = @measure(1000 * gas, "reading rejected")
 
   // Counting down from the true gas means that an answer above it can never match.
@@ -135,6 +145,7 @@ fn PlainCell.read(self, settings: Settings, gas: Int) -> Text {
 fn PlainCell.standing(self) -> Text {
   if @is_flagged { return "flagged as current-limited" }
   (air, oxygen) = @calibration else return "not calibrated"
+  if @days > @last_good_day() { return "calibration expired" }
   "calibrated at {mv(air)} mV in air and {mv(oxygen)} mV in oxygen"
 }
 
