@@ -1,7 +1,6 @@
 # Notes
 
 ## Open questions
-- **Should a calibration expire?** It doesn't, and only a calibration flags a cell. A default cell that passed when new shows 504 mbar in 1300 after 1000 days. The alternative is to reject readings after a set number of days.
 - **Should `--ambient` have a floor?** It takes any pressure from 1 mbar, and a low one hides wear. With `--ambient 101`, which is kilopascals typed by mistake, a cell with `--limit 10` passes and then shows 201 mbar in 1300. The alternative is to refuse a pressure that no workshop has.
 - **Should a cell be remembered from one run to the next?** The spec has the model keep its state "between calls", so it lasts for one run. A new run has no calibration, so it reports nothing until the cell passes again.
 - **Which point does a reading scale from, air or oxygen?** A cell may pass with its oxygen output a little below the line, and scaling from that output would overstate thinner gas. So a reading is the lower of the two answers.
@@ -15,13 +14,17 @@
 4. Marked or not, a reading never shows more oxygen than the gas has. It's in whole millibar, rounded down.
 5. An output outside the cell's rated range never becomes a reading or a calibration.
 6. A reading is marked exactly when its output is at least 90% of the oxygen output in the calibration that it was converted by.
+7. I get no reading from a cell that has aged more than the valid days since it last passed.
+8. No passing of time clears a flag.
 
 ## Other rules
 - Air is taken to be 20.9% oxygen, and both gases to be dry.
 - A reading allows for the part of a microvolt that was cut from the output in air. So a sound cell usually reads 1 mbar under the gas, even just after its calibration.
-- A calibration that's refused, for an output out of range or none in air, withdraws the last calibration. It neither sets nor clears a flag.
+- A calibration that's refused, for an output out of range or none in air, withdraws the last calibration, even one that has expired. It neither sets nor clears a flag.
 - A reading that's out of range leaves the calibration as it was.
-- Only a calibration flags a cell. One that has drifted or worn since it passed goes on giving readings, which are low, and a calibration never expires.
+- Only a calibration flags a cell. One that has drifted or worn since it passed goes on giving readings, which are low, until its calibration expires.
+- An expired calibration is the reason given even if the output would be out of range. A cell that's flagged or not calibrated says that instead, however long it ages.
+- `status` doesn't change the exit code, even for a calibration that has expired.
 - A `calibrate` line that has a mistake isn't a check, so the cell keeps its last calibration.
 - A model that hands over an output out of range, or a standing that wasn't the last one written to it, ends the whole run and not just that step.
 - The margin is at most 50%, since one near 80% would pass a cell whose output doesn't rise at all.

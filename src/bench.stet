@@ -6,8 +6,15 @@ import ./model { Model, OutOfRange, RatedRange }
 import ./steps { NewCell, Step }
 import ./units { Ambient, Days, Millibar, Millivolts }
 
-pub type Bench { ambient: Ambient, margin: Margin, cells: Map<Text, Cell> = Map() }
-  claim every method { @ambient == old @ambient and @margin == old @margin }
+pub type Bench {
+  ambient: Ambient,
+  margin: Margin,
+  valid_days: Days,
+  cells: Map<Text, Cell> = Map(),
+}
+  claim every method {
+    @ambient == old @ambient and @margin == old @margin and @valid_days == old @valid_days
+  }
 
   // No cell is lost, or given another rated range.
   claim every method {
@@ -28,10 +35,11 @@ pub NameError is Shown {
   }
 }
 
-pub fn Bench.new(ambient: Ambient, margin: Margin) -> Bench {
-  claim result.ambient == ambient and result.margin == margin and result.cells.is_empty()
+pub fn Bench.new(ambient: Ambient, margin: Margin, valid_days: Days) -> Bench {
+  claim result.ambient == ambient and result.margin == margin and result.valid_days == valid_days
+  claim result.cells.is_empty()
 
-  Bench { ambient, margin }
+  Bench { ambient, margin, valid_days }
 }
 
 pub fn Bench.run(edit self, step: Step) -> Ending fails NameError {
@@ -56,15 +64,16 @@ pub fn Bench.run(edit self, step: Step) -> Ending fails NameError {
 
   // Only the step `read` takes a reading, and nothing is printed around that or a rejection.
   claim if step is :read(_, _) { Console.print.calls.size <= 1 }
-  claim every Cell.read(asked, _) returned reading {
+  claim every Cell.read(asked, _, _) returned reading {
     step is :read(name, _) and has_printed_reading(name, asked, reading)
   }
 
-  claim before Cell.read(asked, asked_gas) {
+  claim before Cell.read(asked, asked_gas, valid_days) {
     step is :read(name, gas)
       and (old @cells).get(name) is some(named)
       and identical(asked, named)
       and asked_gas == gas
+      and valid_days == old @valid_days
   }
 
   match step {
@@ -134,13 +143,16 @@ fn Bench.read(self, name: Str, gas: Millibar) -> Ending {
   // It reads the cell that was named, once, in the gas that was asked for.
   claim succeeds == @cells.has(name)
   claim Cell.read.calls.size == if succeeds { 1 } else { 0 }
-  claim before Cell.read(asked, asked_gas) {
-    @cells.has(name) and identical(asked, @cells[name]) and asked_gas == gas
+  claim before Cell.read(asked, asked_gas, valid_days) {
+    @cells.has(name)
+      and identical(asked, @cells[name])
+      and asked_gas == gas
+      and valid_days == @valid_days
   }
 
   // All that it prints is that reading, or else why there's none.
   claim (succeeds and result is :done) == (Cell.read returned _)
-  claim every Cell.read(asked, _) returned reading { has_printed_reading(name, asked, reading) }
+  claim every Cell.read(asked, _, _) returned reading { has_printed_reading(name, asked, reading) }
 
   claim if @cells.get(name) is some(named) and named.written is :flagged {
     io.printed() == "{name}: reading rejected: flagged as current-limited\n"
@@ -150,7 +162,13 @@ fn Bench.read(self, name: Str, gas: Millibar) -> Ending {
     io.printed() == "{name}: reading rejected: not calibrated\n"
   }
 
-  claim every Cell.read(asked, _) failed e {
+  claim if @cells.get(name) is some(named)
+      and named.written is :calibrated(_)
+      and named.days_since_pass > @valid_days {
+    io.printed() == "{name}: reading rejected: calibration expired\n"
+  }
+
+  claim every Cell.read(asked, _, _) failed e {
     if e is OutOfRange(failure) {
       io.printed() == "{name}: reading rejected: {describe_out_of_range(failure, asked.rated)}\n"
     }
@@ -159,10 +177,11 @@ fn Bench.read(self, name: Str, gas: Millibar) -> Ending {
   claim if fails { Console.print never called }
 
   found = @cells.get(name) else fail NameError.unknown(name)
-  reading = found.read(gas) catch e {
+  reading = found.read(gas, @valid_days) catch e {
     reason: Text = match e {
       Rejection(:uncalibrated) => "not calibrated"
       Rejection(:flagged) => "flagged as current-limited"
+      Rejection(:expired) => "calibration expired"
       OutOfRange(failure) => describe_out_of_range(failure, found.rated)
     }
 
@@ -205,6 +224,7 @@ fn Bench.status(self, name: Str) -> Ending {
   standing: Text = match found.standing() {
     :uncalibrated => "not calibrated"
     :flagged => "flagged as current-limited"
+    :calibrated(_) if found.has_expired(@valid_days) => "calibration expired"
     :calibrated(held) => "calibrated at {held.air} mV in air and {held.oxygen} mV in oxygen"
   }
 

@@ -11,7 +11,7 @@ test "a calibration reaches the model before any reading is reported" (
   is_worn: Bool,
   actions: List<Action>,
 ) {
-  var bench = Bench.new(1013, 5)
+  var bench = Bench.new(1013, 5, 30)
   _ = bench.run(:cell("A", NewCell { limit: if is_worn { 40 } else { 150 } }))
   for action in actions {
     _ = bench.run(match action {
@@ -40,7 +40,7 @@ test "a cell that has just passed shows the gas to within 1 mbar, or else says t
   margin: Margin,
   gases: List<RatedGas>,
 ) {
-  var bench = Bench.new(1013, margin)
+  var bench = Bench.new(1013, margin, 30)
   _ = bench.run(:cell("A", NewCell { limit }))
   if bench.run(:calibrate("A")) is :refused { return }
   for gas in gases {

@@ -11,6 +11,7 @@ pub type Cell {
   sensor: Sensor,
   pub readonly rated: RatedRange,
   pub readonly written: Standing = :uncalibrated,  // What the model should hold, to check it by.
+  pub readonly days_since_pass: Int = 0,           // This only matters while it's calibrated.
 }
   // No cell holds a calibration that came from an output out of range, or from one that's flat.
   claim if @written is :calibrated(held) {
@@ -29,7 +30,7 @@ pub data Reading {
   unchecked_above: Ambient?,  // The calibration's pressure, if the gas may be far richer than this.
 }
 
-pub type Rejection = uncalibrated | flagged
+pub type Rejection = uncalibrated | flagged | expired
 
 pub fn Cell.new(traits: Traits, rated: RatedRange) -> Cell {
   claim result.written is :uncalibrated and result.rated == rated
@@ -37,9 +38,17 @@ pub fn Cell.new(traits: Traits, rated: RatedRange) -> Cell {
   Cell { sensor: Sensor.new(traits), rated }
 }
 
-pub fn Cell.age(edit self, days: Days) { @sensor.age(days) }
+pub fn Cell.age(edit self, days: Days) {
+  @sensor.age(days)
+  @days_since_pass += days
+}
+
 pub fn Cell.set_limit(edit self, limit: Millivolts) { @sensor.set_limit(limit) }
 pub fn Cell.condition(self) -> Condition { @sensor.condition() }
+
+pub fn Cell.has_expired(self, valid_days: Days) -> Bool {
+  @written is :calibrated(_) and @days_since_pass > valid_days
+}
 
 // A model that has lost a flag or made up a calibration is broken, so that ends the run.
 pub fn Cell.standing(self) -> Standing {
@@ -108,6 +117,7 @@ pub fn Cell.calibrate(edit self, ambient: Ambient, margin: Margin) -> Outcome fa
     :passed(passed) => {
       @sensor.write_calibration(passed)
       @written = :calibrated(passed)
+      @days_since_pass = 0
     }
     :current_limited => {
       @sensor.flag()
@@ -120,17 +130,22 @@ pub fn Cell.calibrate(edit self, ambient: Ambient, margin: Margin) -> Outcome fa
 }
 
 // Exposes the cell to a gas with this much oxygen, and converts its output.
-pub fn Cell.read(self, gas: Millibar) -> Reading fails Rejection | OutOfRange {
-  // There's a reading exactly when the model holds a calibration and gives an output in range.
-  claim succeeds == (Model.standing returned :calibrated(_) and not Model.measure failed)
+pub fn Cell.read(self, gas: Millibar, valid_days: Days) -> Reading fails Rejection | OutOfRange {
+  // There's a reading exactly when the model holds a calibration, the cell hasn't outlived it, and
+  // the output is in range.
+  claim succeeds
+    == (Model.standing returned :calibrated(_)
+      and @days_since_pass <= valid_days
+      and not Model.measure failed)
   claim before Model.measure(_, _, rated) { rated == @rated }
   claim if succeeds {
     Model.measure(oxygen: gas * 1000) returned result.output and is_rated(@rated, result.output)
   }
 
-  // Whatever the model says, there's none from a cell that's flagged or not calibrated.
+  // Whatever the model says, there's none from a cell that's flagged, not calibrated or expired.
   claim (fails Rejection.flagged) == (@written is :flagged)
   claim (fails Rejection.uncalibrated) == (@written is :uncalibrated)
+  claim (fails Rejection.expired) == (@written is :calibrated(_) and @days_since_pass > valid_days)
 
   // It's that output by that calibration, rounded down.
   claim if succeeds {
@@ -167,6 +182,8 @@ pub fn Cell.read(self, gas: Millibar) -> Reading fails Rejection | OutOfRange {
     :uncalibrated => fail Rejection.uncalibrated
     :flagged => fail Rejection.flagged
   }
+
+  if @has_expired(valid_days) { fail Rejection.expired }
 
   output = @sensor.measure(gas * 1000, @rated)
   prove every line: Line {

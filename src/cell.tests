@@ -3,6 +3,7 @@
 // At 1013 mbar it gives 10.5 mV in air, and 50.239 mV in oxygen. By the line from air that is
 // 1012.9 mbar, so it reads 1012.
 const typical = Traits { air_output: 10.5, drift_per_day: 0.01, limit: 150, wear_per_day: 0.125 }
+const valid_days = 500
 
 fn new_cell(low: Millivolts = 1, high: Millivolts = 130) -> Cell {
   Cell.new(typical, RatedRange { low, high })
@@ -12,11 +13,12 @@ fn Cell.verdict(edit self) -> Verdict { @calibrate(1013, 5).verdict }
 
 test "there's no reading until a calibration has been written" {
   var cell = new_cell()
-  expect cell.read(1013) fails Rejection.uncalibrated
+  expect cell.read(1013, valid_days) fails Rejection.uncalibrated
   expect Model.measure never called
 
   expect cell.verdict() == :passed(Check { air: 10.5, oxygen: 50.239, ambient: 1013 })
-  expect cell.read(1013) == Reading { output: 50.239, millibar: 1012, unchecked_above: 1013 }
+  expect cell.read(1013, valid_days)
+    == Reading { output: 50.239, millibar: 1012, unchecked_above: 1013 }
 }
 
 test "a flagged cell is rejected until it passes a fresh calibration" {
@@ -24,12 +26,12 @@ test "a flagged cell is rejected until it passes a fresh calibration" {
   expect cell.verdict() is :passed(_)
   cell.set_limit(40)
   expect cell.verdict() == :current_limited
-  expect cell.read(200) fails Rejection.flagged
+  expect cell.read(200, valid_days) fails Rejection.flagged
 
   cell.set_limit(150)
-  expect cell.read(200) fails Rejection.flagged
+  expect cell.read(200, valid_days) fails Rejection.flagged
   expect cell.verdict() is :passed(_)
-  expect cell.read(1013).millibar == 1012
+  expect cell.read(1013, valid_days).millibar == 1012
 }
 
 test "a calibration that's out of range or dead doesn't clear a flag" {
@@ -41,7 +43,7 @@ test "a calibration that's out of range or dead doesn't clear a flag" {
   expect cell.verdict() fails OutOfRange { output: 50.239 }
   cell.set_limit(0)
   expect cell.verdict() == :no_output
-  expect cell.read(200) fails Rejection.flagged
+  expect cell.read(200, valid_days) fails Rejection.flagged
 }
 
 test "a calibration that can't finish withdraws the last one" {
@@ -51,31 +53,32 @@ test "a calibration that can't finish withdraws the last one" {
   expect cell.verdict() fails OutOfRange { output: 0.5 }
 
   cell.set_limit(150)
-  expect cell.read(200) fails Rejection.uncalibrated
+  expect cell.read(200, valid_days) fails Rejection.uncalibrated
 }
 
 test "a reading that's out of range is refused, and the calibration stays" {
   var cell = new_cell()
   expect cell.verdict() is :passed(_)
-  expect cell.read(3000) fails OutOfRange { output: 148.783 }
-  expect cell.read(10) fails OutOfRange { output: 0.495 }
-  expect cell.read(1013).millibar == 1012
+  expect cell.read(3000, valid_days) fails OutOfRange { output: 148.783 }
+  expect cell.read(10, valid_days) fails OutOfRange { output: 0.495 }
+  expect cell.read(1013, valid_days).millibar == 1012
 }
 
 test "drift lowers the readings until the next calibration" {
   var cell = new_cell()
   expect cell.verdict() is :passed(_)
   cell.age(500)
-  expect cell.read(1013).millibar == 962
+  expect cell.read(1013, valid_days).millibar == 962
   expect cell.verdict() is :passed(_)
-  expect cell.read(1013).millibar == 1012
+  expect cell.read(1013, valid_days).millibar == 1012
 }
 
 test "a weak cell in rich gas doesn't read above it" {
   var cell = Cell.new(Traits { ..typical, air_output: 1.006 }, RatedRange { low: 1, high: 130 })
   cell.age(3)
   expect cell.verdict() is :passed(_)
-  expect cell.read(6000) == Reading { output: 28.501, millibar: 5998, unchecked_above: 1013 }
+  expect cell.read(6000, valid_days)
+    == Reading { output: 28.501, millibar: 5998, unchecked_above: 1013 }
 }
 
 type Action = calibrate(Ambient) | read(Millibar) | age(Days) | limit(Millivolts)
@@ -83,14 +86,19 @@ type Action = calibrate(Ambient) | read(Millibar) | age(Days) | limit(Millivolts
 test "in any history, readings follow the last check and never exceed the gas" (
   air_output: Millivolts,
   margin: Margin,
+  drawn_valid: Days,
   actions: List<Action>,
 ) {
+  valid = each(drawn_valid, 100_000)  // With the longest, most aged cells still give readings.
   traits = Traits { ..typical, air_output, drift_per_day: 0.001, wear_per_day: 0.01 }
   var cell = Cell.new(traits, RatedRange { low: 0, high: 1000 })
-  var rejection: Rejection? = :uncalibrated
+  var rejection: Rejection? = :uncalibrated, days_left = 0
   for action in actions {
     match action {
-      :age(days) => cell.age(days)
+      :age(days) => {
+        cell.age(days)
+        days_left -= days
+      }
       :limit(limit) => cell.set_limit(limit)
       :calibrate(ambient) => {
         rejection = match cell.calibrate(ambient, margin).verdict {
@@ -98,11 +106,14 @@ test "in any history, readings follow the last check and never exceed the gas" (
           :current_limited => :flagged
           :no_output => rejection else :uncalibrated
         }
+
+        if rejection is none { days_left = valid }
       }
       :read(gas) => match rejection {
-        none => expect cell.read(gas).millibar <= gas
-        some(:flagged) => expect cell.read(gas) fails Rejection.flagged
-        some(:uncalibrated) => expect cell.read(gas) fails Rejection.uncalibrated
+        none if days_left >= 0 => expect cell.read(gas, valid).millibar <= gas
+        none | some(:expired) => expect cell.read(gas, valid) fails Rejection.expired
+        some(:flagged) => expect cell.read(gas, valid) fails Rejection.flagged
+        some(:uncalibrated) => expect cell.read(gas, valid) fails Rejection.uncalibrated
       }
     }
   }

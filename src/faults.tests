@@ -53,7 +53,7 @@ test "an output out of range that's handed over in a reading stops the program" 
   stop = panic_of(() => with Model = IgnoresRatedRange {} {
     var cell = Cell.new(typical, RatedRange { low: 10.5, high: 50.239 })
     _ = cell.calibrate(1013, 5)
-    _ = cell.read(gas)
+    _ = cell.read(gas, 30)
   })
 
   expect Model.write_calibration called
@@ -85,7 +85,7 @@ test "a standing that isn't the one last written stops the program" {
     if written is :flagged { cell.set_limit(40) }
     if written is not :uncalibrated { _ = cell.calibrate(1013, 5) }
     if is_reading {
-      _ = cell.read(500) catch Rejection(_) {}
+      _ = cell.read(500, 30) catch Rejection(_) {}
     } else {
       _ = cell.standing()
     }

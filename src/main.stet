@@ -1,4 +1,4 @@
-// o2cell [--margin PERCENT] [--ambient MBAR] [FILE]
+// o2cell [--margin PERCENT] [--ambient MBAR] [--valid DAYS] [FILE]
 //
 // Carries out the steps in the file, or on standard input, and answers each as it arrives.
 import cli
@@ -9,7 +9,7 @@ import ./calibration { Margin }
 import ./cell { Cell }
 import ./model { Model }
 import ./steps
-import ./units { Ambient }
+import ./units { Ambient, Days }
 
 // Nothing goes around a Cell's claims to reach the model's standing or its output.
 claim never uses Model.write_calibration except [Cell.calibrate]
@@ -30,10 +30,11 @@ data Options {
   file: cli.File?,
   margin: Margin = 5,       // how far below the line from air a cell may fall in pure oxygen
   ambient: Ambient = 1013,  // the pressure of the air and the oxygen in a calibration
+  valid: Days = 30,         // how many days a cell may age before its calibration expires
 }
 
 Options is cli.Cli {
-  file as "FILE", margin as "--margin PERCENT", ambient as "--ambient MBAR"
+  file as "FILE", margin as "--margin PERCENT", ambient as "--ambient MBAR", valid as "--valid DAYS"
 }
 
 // A run exits with the highest of its lines' codes.
@@ -68,7 +69,8 @@ fn report_mistake(line_number: Int, message: LogLine) -> u8 {
 
 // A mistake doesn't end the run, since that would lose every cell's calibration to a typing slip.
 fn run(options: Options) -> u8 {
-  var cells = Bench.new(options.ambient, options.margin), line_number = 0, exit_code = exit_done
+  var cells = Bench.new(options.ambient, options.margin, options.valid)
+  var line_number = 0, exit_code = exit_done
   io.reader_or_stdin(options.file?.path()).each_line(line => {
     line_number += 1
     exit_code = max(exit_code, run_line(edit cells, line_number, line))

@@ -6,6 +6,11 @@ fn with_tool(scene: fn()) {
   scenarios.run(main, autostart: false, files: [("steps", "cell A\ncalibrate A\n")], scene)
 }
 
+fn help_for(option: Str) -> Text {
+  help = run_command("--help").stdout
+  help.lines().first_where(line => line.contains(option)) else panic("the help lists every option")
+}
+
 const sound = "calibrated: air 10.500 mV, oxygen 50.239 mV, expected 50.239 mV"
 const deep = "at least 1299 mbar (64.472 mV), unchecked above 1013 mbar"
 
@@ -190,6 +195,59 @@ test "a calibration lasts for 30 of its own cell's days, from when it passed" wi
     """
   with_tool(() => {
     expect run_command("", input: input) == CommandResult { exit_code: 1, stdout }
+  })
+}
+
+test "with --valid 0, one day expires a calibration, and status alone exits with 0" with scenarios {
+  input = "cell A\ncalibrate A\nage A 0\nread A 700\nage A 1\nstatus A\n"
+  stdout = """
+    A: {sound}
+    A: 699 mbar (34.716 mV)
+    A: 1 day old, drift 0.01%, limit 149.875 mV, calibration expired
+
+    """
+  with_tool(() => {
+    expect run_command("--valid 0", input: input) == CommandResult { stdout }
+  })
+}
+
+test "a cell that has no calibration, or had it withdrawn, doesn't expire" with scenarios {
+  input = """
+    cell A
+    cell B
+    calibrate A
+    age A 8
+    age B 8
+    read B 700
+    limit A 0.5
+    read A 700
+    calibrate A
+    read A 700
+    status A
+    """
+  stdout = """
+    A: {sound}
+    B: reading rejected: not calibrated
+    A: reading rejected: calibration expired
+    A: calibration refused: 0.500 mV is outside the rated 1.000 to 130.000 mV
+    A: reading rejected: not calibrated
+    A: 8 days old, drift 0.08%, limit 0.500 mV, not calibrated
+
+    """
+  with_tool(() => {
+    expect run_command("--valid 7", input: input) == CommandResult { exit_code: 1, stdout }
+  })
+}
+
+test "--valid takes only a whole number from 0 to 100,000, as the help says" with scenarios {
+  with_tool(() => {
+    for days in ["-1", "100001", "1.5", "30d", "1e3", "month", "18446744073709551646"] {
+      result = run_command("--valid {days} steps")
+      expect result is CommandResult { exit_code: 2, stdout: "", .. }
+      expect result.stderr.contains("--valid")
+    }
+
+    expect help_for("--valid DAYS").ends_with("(0 to 100000) (30 by default)")
   })
 }
 
@@ -396,8 +454,9 @@ test "a reader that goes away ends the tool with 141" with scenarios {
 fn expect_plain_answers(settings: Settings, session: [(Name, Action)]) {
   input = session.map(((name, action)) => action.line(name)).join("\n")
   expected = run_plainly(settings, session)
+  options = "--ambient {settings.ambient} --margin {settings.margin} --valid {settings.valid_days}"
   with_tool(() => {
-    result = run_command("--ambient {settings.ambient} --margin {settings.margin}", input: input)
+    result = run_command(options, input: input)
     expect result.stdout == expected.stdout
     expect result.stderr == expected.stderr
     expect result.exit_code == expected.exit_code

@@ -48,10 +48,12 @@ pub table Wait | days: Int {
   years        | 900
 }
 
-pub table Settings | ambient: Int | margin: Int {
-  usual            | 1013         | 5
-  strict           | 1013         | 0
-  mountain         | 700          | 20
+pub table Settings | ambient: Int | margin: Int | valid_days: Int {
+  usual            | 1013         | 5           | 30
+  same_day         | 1013         | 5           | 0
+  lasting          | 1013         | 5           | 100_000
+  strict           | 1013         | 0           | 100_000
+  mountain         | 700          | 20          | 100_000
 }
 
 pub type Action = add(Strength, Rating) | calibrate | read(Gas) | age(Wait) | limit(Limit) | status
@@ -91,7 +93,7 @@ type Refusal { answer: Text }
 
 fn PlainCell.drift_ppm(self) -> Int { min(@days * @strength.drift_ppm, 1_000_000) }
 
-fn PlainCell.last_good_day(self) -> Int { @passed_on_day + 30 }
+fn PlainCell.last_good_day(self, settings: Settings) -> Int { @passed_on_day + settings.valid_days }
 
 fn PlainCell.measure(self, microbar: Int, refusal: Str) -> Int {
   on_the_line = @strength.air * (1_000_000 - @drift_ppm()) * microbar / (209 * 1013 * 1_000_000)
@@ -123,8 +125,9 @@ fn PlainCell.calibrate(edit self, settings: Settings) -> Text {
 }
 
 fn PlainCell.read(self, settings: Settings, gas: Int) -> Text {
-  (air, oxygen) = @calibration else fail Refusal { answer: "reading rejected: {@standing()}" }
-  if @days > @last_good_day() {
+  (air, oxygen) = @calibration
+    else fail Refusal { answer: "reading rejected: {@standing(settings)}" }
+  if @days > @last_good_day(settings) {
     fail Refusal { answer: "reading rejected: calibration expired" }
   }
 
@@ -142,16 +145,16 @@ fn PlainCell.read(self, settings: Settings, gas: Int) -> Text {
   "at least {reading}, unchecked above {settings.ambient} mbar"
 }
 
-fn PlainCell.standing(self) -> Text {
+fn PlainCell.standing(self, settings: Settings) -> Text {
   if @is_flagged { return "flagged as current-limited" }
   (air, oxygen) = @calibration else return "not calibrated"
-  if @days > @last_good_day() { return "calibration expired" }
+  if @days > @last_good_day(settings) { return "calibration expired" }
   "calibrated at {mv(air)} mV in air and {mv(oxygen)} mV in oxygen"
 }
 
-fn PlainCell.status(self) -> Text {
+fn PlainCell.status(self, settings: Settings) -> Text {
   age: Text = if @days == 1 { "1 day" } else { "{@days.with_commas()} days" }
-  "{age} old, drift {percent(@drift_ppm())}%, limit {mv(@limit)} mV, {@standing()}"
+  "{age} old, drift {percent(@drift_ppm())}%, limit {mv(@limit)} mV, {@standing(settings)}"
 }
 
 // Returns none for a step that has no answer.
@@ -159,7 +162,7 @@ fn PlainCell.take_step(edit self, settings: Settings, action: Action) -> Text? {
   match action {
     :calibrate => return @calibrate(settings)
     :read(gas) => return @read(settings, gas.millibar)
-    :status => return @status()
+    :status => return @status(settings)
     :limit(limit) => @limit = limit.microvolts
     :age(wait) => {
       @days += wait.days

@@ -13,15 +13,18 @@ code=0
 [ "$(grep -c '[02468]: at least 1299 mbar (64.472 mV), unchecked above 1013 mbar$' out)" = 100000 ]
 [ "$(grep -c '[13579]: reading rejected: flagged as current-limited$' out)" = 100000 ]
 
-"$PROGRAM" --ambient 100000 --margin 50 > out <<END
+"$PROGRAM" --ambient 100000 --margin 50 --valid 100000 > out <<END
 cell A --air 2 --limit 1000 --rated-max 1000 --drift 100 --wear 1000
 calibrate A
 read A 100000
 age A 100000
+status A
+age A 1
 status A
 END
 diff - out <<END
 A: calibrated: air 197.433 mV, oxygen 944.657 mV, expected 944.655 mV
 A: at least 99999 mbar (944.657 mV), unchecked above 100000 mbar
 A: 100,000 days old, drift 100%, limit 0.000 mV, calibrated at 197.433 mV in air and 944.657 mV in oxygen
+A: 100,001 days old, drift 100%, limit 0.000 mV, calibration expired
 END
