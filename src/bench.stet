@@ -51,6 +51,19 @@ pub fn Bench.run(edit self, step: Step) -> Ending fails NameError {
     }
   }
 
+  // Its count of days is all that it has been aged by since it last passed.
+  claim every name, was in old @cells {
+    @cells.get(name) is some(now)
+      and now.days_since_pass == match step {
+        :age(named, days) if named == name => was.days_since_pass + days
+        :calibrate(named) if named == name and now.written is :calibrated(_) => 0
+        else => was.days_since_pass
+      }
+  }
+
+  // No reading comes from a cell that has aged more than the valid days since it last passed.
+  claim every Cell.read(asked, _, _) returned _ { asked.days_since_pass <= @valid_days }
+
   // These steps are carried out as they were written.
   claim if step is :cell(name, options) { Bench.add(name: name, options: options) called }
   claim if step is :calibrate(name) { Bench.calibrate(name: name) called }

@@ -39,6 +39,10 @@ pub fn Cell.new(traits: Traits, rated: RatedRange) -> Cell {
 }
 
 pub fn Cell.age(edit self, days: Days) {
+  // The count of days keeps step with the model.
+  claim Model.age(days: days) called and Model.age.calls.size == 1
+  claim @days_since_pass == old @days_since_pass + days
+
   @sensor.age(days)
   @days_since_pass += days
 }
@@ -95,6 +99,9 @@ pub fn Cell.calibrate(edit self, ambient: Ambient, margin: Margin) -> Outcome fa
   claim if fails or result.verdict is :no_output {
     if old @written is :flagged { @written is :flagged } else { @written is :uncalibrated }
   }
+
+  // Only passing restarts its count of days.
+  claim @days_since_pass == if @written is :calibrated(_) { 0 } else { old @days_since_pass }
 
   // Whatever else happens, a cell is never left with a calibration that the model wasn't just
   // given.

@@ -11,12 +11,13 @@ import ./model { Model }
 import ./steps
 import ./units { Ambient, Days }
 
-// Nothing goes around a Cell's claims to reach the model's standing or its output.
+// Nothing goes around a Cell's claims to reach the model's standing, its output or its age.
 claim never uses Model.write_calibration except [Cell.calibrate]
 claim never uses Model.withdraw_calibration except [Cell.calibrate]
 claim never uses Model.flag except [Cell.calibrate]
 claim never uses Model.standing except [Cell.standing]
 claim never uses Model.measure except [Cell.calibrate, Cell.read]
+claim never uses Model.age except [Cell.age]
 
 // Nor does anything make, check or read a cell except by the step for that.
 claim never uses Model.new except [Cell.new]
