@@ -433,6 +433,17 @@ test "a wrong command line runs nothing" with scenarios {
   })
 }
 
+test "a pressure that no workshop has is a wrong option" with scenarios {
+  ambient = each(101, 499)
+  with_tool(() => {
+    result =
+      run_command("--ambient {ambient}", input: "cell A --limit 10\ncalibrate A\nread A 1300\n")
+    expect result is CommandResult { exit_code: 2, stdout: "", .. }
+    expect result.stderr.contains("--ambient")
+    expect help_for("--ambient MBAR").ends_with("(500 to 100000) (1013 by default)")
+  })
+}
+
 test "each step is answered as it's typed" with scenarios {
   with_tool(() => {
     process = start_command("")
