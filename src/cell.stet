@@ -107,6 +107,12 @@ pub fn Cell.calibrate(edit self, ambient: Ambient, margin: Margin) -> Outcome fa
   // given.
   claim if @written is :calibrated(held) { Model.write_calibration(calibration: held) returned _ }
 
+  // Thin gas hides wear, so no cell passes without giving its output in at least 500 mbar of
+  // oxygen.
+  claim if @written is :calibrated(held) {
+    any Model.measure(_, oxygen, _) returned output { oxygen >= 500_000 and output == held.oxygen }
+  }
+
   // A cell that passes was on its line in air, whatever its limit. `read` relies on that.
   claim every line: Line, limit: Int {
     if @written is :calibrated(held) and outputs_follow(line, limit) { was_on_line(held, line) }
