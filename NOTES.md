@@ -1,7 +1,6 @@
 # Notes
 
 ## Open questions
-- **Should `--ambient` have a floor?** It takes any pressure from 1 mbar, and a low one hides wear. With `--ambient 101`, which is kilopascals typed by mistake, a cell with `--limit 10` passes and then shows 201 mbar in 1300. The alternative is to refuse a pressure that no workshop has.
 - **Should a cell be remembered from one run to the next?** The spec has the model keep its state "between calls", so it lasts for one run. A new run has no calibration, so it reports nothing until the cell passes again.
 - **Which point does a reading scale from, air or oxygen?** A cell may pass with its oxygen output a little below the line, and scaling from that output would overstate thinner gas. So a reading is the lower of the two answers.
 - **Should an oxygen output far above the line fail?** The spec only flags one that's below, so it passes.

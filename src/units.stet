@@ -6,8 +6,9 @@ pub type Millivolts = Decimal(3) where 0 <= it <= 1000
 
 pub type Millibar = Int where 0 <= it <= 100_000
 
-// The pressure of the room in millibar, and so of both gases in a calibration.
-pub type Ambient = Int where 1 <= it <= 100_000
+// The pressure of the room in millibar, and so of both gases in a calibration. No workshop has less
+// than 500, and a check in gas that thin would hide a cell's wear.
+pub type Ambient = Int where 500 <= it <= 100_000
 
 // Air is 20.9% oxygen.
 pub const air_oxygen_per_mille = 209

@@ -45,6 +45,6 @@ limited='A: CURRENT-LIMITED: air 10.500 mV, oxygen 40.000 mV, expected 50.239 mV
 expect_panic 'cell A\ncalibrate A\nlimit A 40\ncalibrate A\nread A 500\n' "$standing" "$sound$limited"
 
 # The model starts each cell with a calibration that nobody wrote.
-build_with_fault 's/\.standing = {.*}/.standing = {.kind = Standing_calibrated, .calibrated = {{1}, {5}, 1}}/'
+build_with_fault 's/\.standing = {.*}/.standing = {.kind = Standing_calibrated, .calibrated = {{1}, {5}, 1013}}/'
 expect_panic 'cell A\nread A 500\n' "$standing" ''
 expect_panic 'cell A\nstatus A\n' "$standing" ''
