@@ -1,10 +1,7 @@
 # Notes
 
 ## Open questions
-- **Should a cell be remembered from one run to the next?** The spec has the model keep its state "between calls", so it lasts for one run. A new run has no calibration, so it reports nothing until the cell passes again.
-- **Which point does a reading scale from, air or oxygen?** A cell may pass with its oxygen output a little below the line, and scaling from that output would overstate thinner gas. So a reading is the lower of the two answers.
-- **Should an oxygen output far above the line fail?** The spec only flags one that's below, so it passes.
-- **Should the check allow for outputs being cut to whole microvolts?** It doesn't, which errs toward flagging. So `--margin 0` flags nearly every new, sound cell, such as the default one, whose 50.239 mV is a fraction of a microvolt under the line. A margin of 0.01 passes it.
+None.
 
 ## Rules that must always hold
 1. A cell is flagged exactly when its output in pure oxygen is more than the margin below the line from air.
@@ -17,7 +14,11 @@
 8. No passing of time clears a flag.
 
 ## Other rules
+- A cell lasts for one run, and so does its flag. A new run has no calibration, so it reports nothing until the cell passes again.
 - Air is taken to be 20.9% oxygen, and both gases to be dry.
+- A reading is the lower of the answers from air and from oxygen. A cell may pass with its oxygen output a little below the line, and scaling from that output alone would overstate thinner gas.
+- An oxygen output above the line passes, however far above it is.
+- The check makes no allowance for outputs being cut to whole microvolts, which errs toward flagging. So `--margin 0` flags nearly every new, sound cell, such as the default one, whose 50.239 mV is a fraction of a microvolt under the line. A margin of 0.01 passes it.
 - A reading allows for the part of a microvolt that was cut from the output in air. So a sound cell usually reads 1 mbar under the gas, even just after its calibration.
 - A calibration that's refused, for an output out of range or none in air, withdraws the last calibration, even one that has expired. It neither sets nor clears a flag.
 - A reading that's out of range leaves the calibration as it was.
@@ -27,6 +28,7 @@
 - A `calibrate` line that has a mistake isn't a check, so the cell keeps its last calibration.
 - A model that hands over an output out of range, or a standing that wasn't the last one written to it, ends the whole run and not just that step.
 - The margin is at most 50%, since one near 80% would pass a cell whose output doesn't rise at all.
+- An option that's repeated takes its last value, and only that one is checked.
 - A name can't be used for a second cell, since that would lose the first one's flag. Names are compared exactly, so `a` and `A` are two cells.
 - A name can't have a control character or a mark that changes the direction of text, since either could hide an answer on a terminal.
 - A line is UTF-8, even in its comment, and ends with LF or CR LF. Any other line break inside it is a mistake, since a comment would swallow the steps after it.
