@@ -144,7 +144,8 @@ fn Bench.calibrate(edit self, name: Str) -> Ending {
   }
 
   check = outcome.check
-  outputs = "air {check.air} mV, oxygen {check.oxygen} mV, expected {check.expected_oxygen()} mV"
+  expected = check.expected_at(check.ambient)
+  outputs = "air {check.air} mV, oxygen {check.oxygen} mV, expected {expected} mV"
   match outcome.verdict {
     :passed(_) => report(name, "calibrated: {outputs}")
     :current_limited => refuse(name, "CURRENT-LIMITED: {outputs}")

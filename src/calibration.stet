@@ -8,8 +8,12 @@ pub type Margin = Decimal(2) where 0 <= it <= 50
 // A whole, in a Margin's units.
 const hundred_percent = 10_000
 
-// A cell's outputs in air and in pure oxygen, both at the ambient pressure.
-pub data Check { air: Millivolts, oxygen: Millivolts, ambient: Ambient }
+// A cell's output in pure oxygen at some pressure.
+pub data Exposure { pressure: Millibar, output: Millivolts }
+
+// A cell's outputs in air and in pure oxygen, both at the ambient pressure, and then in the pot if
+// it went in.
+pub data Check { air: Millivolts, oxygen: Millivolts, ambient: Ambient, pot: Exposure? = none }
 
 // A check that has a slope to convert by.
 pub type Calibration = Check where it.air > 0 and it.oxygen > 0
@@ -20,10 +24,9 @@ pub type Extrapolated = Decimal(3)
 pub type Verdict = passed(Calibration) | current_limited | no_output
 
 pub fn Check.judge(self, margin: Margin) -> Verdict {
-  // The line from air reaches air / 20.9% in pure oxygen. A cell is flagged exactly when it falls
-  // short of that by more than the margin.
+  // A cell is flagged exactly when it falls short by more than the margin, in either gas.
   claim (result is :current_limited)
-    == (10_000 * (1000 * @air.units - 209 * @oxygen.units) > margin.units * 1000 * @air.units)
+    == (is_short_in_oxygen(self, margin) or is_short_in_pot(self, margin))
   claim (result is :no_output) == (@air == 0)
   claim if result is :passed(calibration) { calibration == self }
 
@@ -31,16 +34,36 @@ pub fn Check.judge(self, margin: Margin) -> Verdict {
   claim if @oxygen.units <= 2 * @air.units { result is not :passed(_) }
 
   if @air == 0 { return :no_output }
-
-  // Both sides are multiplied out, so that no rounding can decide a close case.
-  measured = @oxygen.units * air_oxygen_per_mille * hundred_percent
-  least_allowed = @air.units * 1000 * (hundred_percent - margin.units)
-  if measured < least_allowed { :current_limited } else { :passed(self) }
+  if @falls_short(@at_ambient(), margin) { return :current_limited }
+  if @pot is some(pot) and @falls_short(pot, margin) { return :current_limited }
+  :passed(self)
 }
 
-// Returns where the line from air reaches pure oxygen, rounded down. This is only for showing.
-pub fn Check.expected_oxygen(self) -> Extrapolated {
-  Extrapolated.units(@air.units * 1000 / air_oxygen_per_mille)
+fn Check.at_ambient(self) -> Exposure { Exposure { pressure: @ambient, output: @oxygen } }
+
+// Both sides are multiplied out, so that no rounding can decide a close case.
+fn Check.falls_short(self, exposure: Exposure, margin: Margin) -> Bool {
+  measured = exposure.output.units * air_oxygen_per_mille * @ambient * hundred_percent
+  least_allowed = @air.units * 1000 * exposure.pressure * (hundred_percent - margin.units)
+  measured < least_allowed
+}
+
+// The line from air reaches air / 20.9% in pure oxygen.
+pub spec fn is_short_in_oxygen(check: Check, margin: Margin) -> Bool {
+  10_000 * (1000 * check.air.units - 209 * check.oxygen.units)
+    > margin.units * 1000 * check.air.units
+}
+
+// In the pot, it reaches air × pressure / (20.9% of ambient).
+pub spec fn is_short_in_pot(check: Check, margin: Margin) -> Bool {
+  check.pot is some(pot)
+    and 10_000 * (1000 * check.air.units * pot.pressure - 209 * check.ambient * pot.output.units)
+      > margin.units * 1000 * check.air.units * pot.pressure
+}
+
+// Returns where the line from air reaches pure oxygen at this pressure, rounded down.
+pub fn Check.expected_at(self, pressure: Millibar) -> Extrapolated {
+  Extrapolated.units(@air.units * 1000 * pressure / (air_oxygen_per_mille * @ambient))
 }
 
 // Returns the partial pressure of oxygen in whole millibar, rounded down.
