@@ -1,10 +1,10 @@
 // The cells of one run. Each step is carried out here, and its answer is printed.
 import io
-import ./calibration { Margin }
-import ./cell { Cell, Reading, Rejection }
+import ./calibration { Check, Margin }
+import ./cell { Cell, PotTooHigh, Reading, Rejection }
 import ./model { Model, OutOfRange, RatedRange }
 import ./steps { NewCell, Step }
-import ./units { Ambient, Days, Millibar, Millivolts }
+import ./units { Ambient, Days, Millibar, Millivolts, Pot }
 
 pub type Bench {
   ambient: Ambient,
@@ -24,13 +24,14 @@ pub type Bench {
 // A step is `refused` if it shows a fault in the cell, or asks for a reading that can't be given.
 pub type Ending = done | refused
 
-pub type NameError = unknown(Text) | taken(Text)
+pub type Mistake = unknown(Text) | taken(Text) | pot_not_above(Ambient)
 
-pub NameError is Shown {
+pub Mistake is Shown {
   fn text(self) -> LogLine {
     match self {
       :unknown(name) => "there's no cell named {name}"
       :taken(name) => "there's already a cell named {name}"
+      :pot_not_above(ambient) => "--pot: has to be above the ambient pressure of {ambient} mbar"
     }
   }
 }
@@ -42,11 +43,11 @@ pub fn Bench.new(ambient: Ambient, margin: Margin, valid_days: Days) -> Bench {
   Bench { ambient, margin, valid_days }
 }
 
-pub fn Bench.run(edit self, step: Step) -> Ending fails NameError {
+pub fn Bench.run(edit self, step: Step) -> Ending fails Mistake {
   // A cell's standing changes only by a step that calibrates that cell, and starts uncalibrated.
   claim every name, now in @cells {
     match (old @cells).get(name) {
-      some(was) => now.written == was.written or (step is :calibrate(named) and named == name)
+      some(was) => now.written == was.written or (step is :calibrate(named, _) and named == name)
       none => now.written is :uncalibrated and step is :cell(named, _) and named == name
     }
   }
@@ -56,7 +57,7 @@ pub fn Bench.run(edit self, step: Step) -> Ending fails NameError {
     @cells.get(name) is some(now)
       and now.days_since_pass == match step {
         :age(named, days) if named == name => was.days_since_pass + days
-        :calibrate(named) if named == name and now.written is :calibrated(_) => 0
+        :calibrate(named, _) if succeeds and named == name and now.written is :calibrated(_) => 0
         else => was.days_since_pass
       }
   }
@@ -66,7 +67,10 @@ pub fn Bench.run(edit self, step: Step) -> Ending fails NameError {
 
   // These steps are carried out as they were written.
   claim if step is :cell(name, options) { Bench.add(name: name, options: options) called }
-  claim if step is :calibrate(name) { Bench.calibrate(name: name) called }
+  claim if step is :calibrate(name, options) {
+    Bench.calibrate(name: name, pot: options.pot) called
+  }
+
   claim if step is :read(name, gas) {
     Bench.read(name: name, gas: gas) called and Bench.read.calls.size == 1
   }
@@ -91,7 +95,7 @@ pub fn Bench.run(edit self, step: Step) -> Ending fails NameError {
 
   match step {
     :cell(name, options) => @add(name, options)
-    :calibrate(name) => @calibrate(name)
+    :calibrate(name, options) => @calibrate(name, options.pot)
     :read(name, gas) => @read(name, gas)
     :age(name, days) => @age(name, days)
     :limit(name, limit) => @set_limit(name, limit)
@@ -109,28 +113,29 @@ fn Bench.add(edit self, name: Str, options: NewCell) -> Ending {
   }
 
   // Replacing a cell would lose its flag.
-  if @cells.has(name) { fail NameError.taken(name) }
+  if @cells.has(name) { fail Mistake.taken(name) }
   @cells[name] = Cell.new(options.traits(), options.rated())
   :done
 }
 
-fn Bench.calibrate(edit self, name: Str) -> Ending {
-  // It checks the cell that was named, once, at this run's pressure and margin.
-  claim succeeds == (old @cells).has(name)
+fn Bench.calibrate(edit self, name: Str, pot: Pot?) -> Ending {
+  // It checks the cell that was named, once, at this run's pressure and margin, and with that pot.
+  claim succeeds == ((old @cells).has(name) and if pot is some(pressure) { pressure > @ambient })
   claim Cell.calibrate.calls.size == if succeeds { 1 } else { 0 }
-  claim before Cell.calibrate(checked, ambient, margin) {
+  claim before Cell.calibrate(checked, ambient, margin, given_pot) {
     (old @cells).get(name) is some(named)
       and identical(checked, named)
       and ambient == old @ambient
       and margin == old @margin
+      and given_pot == pot
   }
 
   // The bench keeps the cell as the check left it, and the step is refused unless it passed.
-  claim every Cell.calibrate(checked, _, _) returned _ {
+  claim every Cell.calibrate(checked, _, _, _) returned _ {
     @cells.get(name) is some(kept) and identical(kept, checked)
   }
 
-  claim every Cell.calibrate(checked, _, _) failed _ {
+  claim every Cell.calibrate(checked, _, _, _) failed _ {
     @cells.get(name) is some(kept) and identical(kept, checked)
   }
 
@@ -138,14 +143,19 @@ fn Bench.calibrate(edit self, name: Str) -> Ending {
     (result is :done) == (@cells[name].written is :calibrated(_))
   }
 
-  edit found = @cells.get(name) else fail NameError.unknown(name)
-  outcome = found.calibrate(@ambient, @margin) catch e {
-    return refuse(name, "calibration refused: {describe_out_of_range(e, found.rated)}")
+  if pot is some(pressure) and pressure <= @ambient { fail Mistake.pot_not_above(@ambient) }
+  edit found = @cells.get(name) else fail Mistake.unknown(name)
+  outcome = found.calibrate(@ambient, @margin, pot) catch e {
+    reason: Text = match e {
+      OutOfRange(failure) => describe_out_of_range(failure, found.rated)
+      PotTooHigh(refusal) =>
+        "the pot would give {refusal.expected} mV, above the rated {found.rated.high} mV"
+    }
+
+    return refuse(name, "calibration refused: {reason}")
   }
 
-  check = outcome.check
-  expected = check.expected_at(check.ambient)
-  outputs = "air {check.air} mV, oxygen {check.oxygen} mV, expected {expected} mV"
+  outputs = describe_outputs(outcome.check)
   match outcome.verdict {
     :passed(_) => report(name, "calibrated: {outputs}")
     :current_limited => refuse(name, "CURRENT-LIMITED: {outputs}")
@@ -190,7 +200,7 @@ fn Bench.read(self, name: Str, gas: Millibar) -> Ending {
 
   claim if fails { Console.print never called }
 
-  found = @cells.get(name) else fail NameError.unknown(name)
+  found = @cells.get(name) else fail Mistake.unknown(name)
   reading = found.read(gas, @valid_days) catch e {
     reason: Text = match e {
       Rejection(:uncalibrated) => "not calibrated"
@@ -204,48 +214,62 @@ fn Bench.read(self, name: Str, gas: Millibar) -> Ending {
 
   shown = "{reading.millibar} mbar ({reading.output} mV)"
   match reading.unchecked_above {
-    some(ambient) => report(name, "at least {shown}, unchecked above {ambient} mbar")
+    some(pressure) => report(name, "at least {shown}, unchecked above {pressure} mbar")
     none => report(name, shown)
   }
 }
 
-// A reading is marked exactly when its output is 90% or more of the one in oxygen, in the cell's
-// last calibration.
+// A reading is marked exactly when its output is 90% or more of the one in the richest gas of the
+// cell's last calibration.
 spec fn has_printed_reading(name: Str, asked: Cell, reading: Reading) -> Bool {
   asked.written is :calibrated(held)
-    and if 100 * reading.output.units >= 90 * held.oxygen.units {
+    and if 100 * reading.output.units >= 90 * (held.pot?.output else held.oxygen).units {
       io.printed()
-        == "{name}: at least {reading.millibar} mbar ({reading.output} mV), unchecked above {held.ambient} mbar\n"
+        == "{name}: at least {reading.millibar} mbar ({reading.output} mV), unchecked above {held.pot?.pressure else held.ambient} mbar\n"
     } else {
       io.printed() == "{name}: {reading.millibar} mbar ({reading.output} mV)\n"
     }
 }
 
 fn Bench.age(edit self, name: Str, days: Days) -> Ending {
-  edit found = @cells.get(name) else fail NameError.unknown(name)
+  edit found = @cells.get(name) else fail Mistake.unknown(name)
   found.age(days)
   :done
 }
 
 fn Bench.set_limit(edit self, name: Str, limit: Millivolts) -> Ending {
-  edit found = @cells.get(name) else fail NameError.unknown(name)
+  edit found = @cells.get(name) else fail Mistake.unknown(name)
   found.set_limit(limit)
   :done
 }
 
 fn Bench.status(self, name: Str) -> Ending {
-  found = @cells.get(name) else fail NameError.unknown(name)
+  found = @cells.get(name) else fail Mistake.unknown(name)
   standing: Text = match found.standing() {
     :uncalibrated => "not calibrated"
     :flagged => "flagged as current-limited"
     :calibrated(_) if found.has_expired(@valid_days) => "calibration expired"
-    :calibrated(held) => "calibrated at {held.air} mV in air and {held.oxygen} mV in oxygen"
+    :calibrated(held) => describe_calibration(held)
   }
 
   condition = found.condition()
   age = condition.age_days.with_noun("day", "days")
   drift = condition.drift.text().without_trailing_zeros()
   report(name, "{age} old, drift {drift}%, limit {condition.limit} mV, {standing}")
+}
+
+fn describe_outputs(check: Check) -> Text {
+  expected = check.expected_at(check.ambient)
+  outputs = "air {check.air} mV, oxygen {check.oxygen} mV, expected {expected} mV"
+  pot = check.pot else return outputs
+  expected_in_pot = check.expected_at(pot.pressure)
+  "{outputs}, pot {pot.output} mV at {pot.pressure} mbar, expected {expected_in_pot} mV"
+}
+
+fn describe_calibration(held: Check) -> Text {
+  outputs = "calibrated at {held.air} mV in air and {held.oxygen} mV in oxygen"
+  pot = held.pot else return outputs
+  "{outputs}, checked to {pot.pressure} mbar"
 }
 
 fn describe_out_of_range(failure: OutOfRange, rated: RatedRange) -> Text {

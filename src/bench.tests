@@ -1,5 +1,6 @@
 // These tests call the real C model.
 import system { FakeStdout }
+import ./steps { CheckOptions }
 
 with Stdout, Console = FakeStdout.new()
 
@@ -15,14 +16,14 @@ test "a calibration reaches the model before any reading is reported" (
   _ = bench.run(:cell("A", NewCell { limit: if is_worn { 40 } else { 150 } }))
   for action in actions {
     _ = bench.run(match action {
-      :calibrate => :calibrate("A")
+      :calibrate => :calibrate("A", CheckOptions {})
       :read(gas) => :read("A", gas)
       :status => :status("A")
     })
   }
 
   // A sound cell always gets as far as a reading, so the rule below has something to judge.
-  _ = bench.run(:calibrate("A"))
+  _ = bench.run(:calibrate("A", CheckOptions {}))
   _ = bench.run(:read("A", 1300))
   expect Console.print.calls.any(call => is_reading(call.args.t)) == not is_worn
 
@@ -42,7 +43,7 @@ test "a cell that has just passed shows the gas to within 1 mbar, or else says t
 ) {
   var bench = Bench.new(1013, margin, 30)
   _ = bench.run(:cell("A", NewCell { limit }))
-  if bench.run(:calibrate("A")) is :refused { return }
+  if bench.run(:calibrate("A", CheckOptions {})) is :refused { return }
   for gas in gases {
     _ = bench.run(:read("A", gas))
     call = Console.print.calls.last() else panic("a reading is printed")

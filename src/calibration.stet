@@ -41,6 +41,8 @@ pub fn Check.judge(self, margin: Margin) -> Verdict {
 
 fn Check.at_ambient(self) -> Exposure { Exposure { pressure: @ambient, output: @oxygen } }
 
+pub fn Check.richest(self) -> Exposure { @pot else @at_ambient() }
+
 // Both sides are multiplied out, so that no rounding can decide a close case.
 fn Check.falls_short(self, exposure: Exposure, margin: Margin) -> Bool {
   measured = exposure.output.units * air_oxygen_per_mille * @ambient * hundred_percent
@@ -86,9 +88,9 @@ pub fn partial_pressure(calibration: Calibration, output: Millivolts) -> Int {
 }
 
 // Whether the cell's limit could be what's holding this output down, for all that the check showed.
-// The band starts below the output in oxygen, because a limit goes on falling after the check.
+// The band starts below the output in the richest gas, because a limit goes on falling afterward.
 pub fn is_unchecked(calibration: Calibration, output: Millivolts) -> Bool {
-  10 * output.units >= 9 * calibration.oxygen.units
+  10 * output.units >= 9 * calibration.richest().output.units
 }
 
 // Whether the output stands for at least this many millibar, by both points of the calibration.

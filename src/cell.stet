@@ -1,10 +1,10 @@
 // Calibrating and reading one cell, by way of the model.
 import ./calibration {
-  Check, Line, Margin, Verdict, is_supported, is_unchecked, never_overstates, partial_pressure,
-  was_on_line,
+  Check, Exposure, Extrapolated, Line, Margin, Verdict, is_supported, is_unchecked,
+  never_overstates, partial_pressure, was_on_line,
 }
 import ./model { Condition, Model, OutOfRange, RatedRange, Sensor, Standing, Traits }
-import ./units { Ambient, Days, Millibar, Millivolts, air_oxygen_per_mille }
+import ./units { Ambient, Days, Millibar, Millivolts, Pot, air_oxygen_per_mille }
 
 // The sensor is private, so that no other module can measure it or change its standing.
 pub type Cell {
@@ -27,10 +27,13 @@ pub data Outcome { check: Check, verdict: Verdict }
 pub data Reading {
   output: Millivolts,
   millibar: Int,
-  unchecked_above: Ambient?,  // The calibration's pressure, if the gas may be far richer than this.
+  unchecked_above: Millibar?,  // The calibration's richest gas, if this one may be far richer.
 }
 
 pub type Rejection = uncalibrated | flagged | expired
+
+// The line from air reaches this in the pot, which is more than the cell is rated for.
+pub data PotTooHigh { expected: Extrapolated }
 
 pub fn Cell.new(traits: Traits, rated: RatedRange) -> Cell {
   claim result.written is :uncalibrated and result.rated == rated
@@ -66,8 +69,11 @@ pub fn Cell.standing(self) -> Standing {
   held
 }
 
-// Exposes the cell to air and then to pure oxygen, and writes the verdict to the model.
-pub fn Cell.calibrate(edit self, ambient: Ambient, margin: Margin) -> Outcome fails OutOfRange {
+// Exposes the cell to air, to pure oxygen and then to any pot, and writes the verdict to the model.
+pub fn Cell.calibrate(edit self, ambient: Ambient, margin: Margin, pot: Pot? = none) -> Outcome
+    fails OutOfRange | PotTooHigh {
+  proved require if pot is some(pressure) { pressure > ambient }
+
   // The check holds what the model gave in each gas, and both outputs are in the rated range.
   claim if succeeds {
     result.check.ambient == ambient
@@ -77,8 +83,8 @@ pub fn Cell.calibrate(edit self, ambient: Ambient, margin: Margin) -> Outcome fa
       and is_rated(@rated, result.check.oxygen)
   }
 
-  // It fails only if the model refuses an output, by this cell's own rated range.
-  claim fails == (Model.measure failed)
+  // An output is out of range only if the model refuses it, by this cell's own rated range.
+  claim (fails OutOfRange) == (Model.measure failed)
   claim before Model.measure(_, _, rated) { rated == old @rated }
 
   // The old calibration is withdrawn before anything can fail, and never after the new one is in.
@@ -124,7 +130,14 @@ pub fn Cell.calibrate(edit self, ambient: Ambient, margin: Margin) -> Outcome fa
 
   air = @sensor.measure(ambient * air_oxygen_per_mille, @rated)
   oxygen = @sensor.measure(ambient * 1000, @rated)
-  check = Check { air, oxygen, ambient }
+  var check = Check { air, oxygen, ambient }
+  if pot is some(pressure) and check.judge(margin) is :passed(_) {
+    // Even a sound cell stops rising somewhere above its rated range, and would be flagged there.
+    expected = check.expected_at(pressure)
+    if expected.units > @rated.high.units { fail PotTooHigh { expected } }
+    check.pot = Exposure { pressure, output: @sensor.measure(pressure * 1000, @rated) }
+  }
+
   verdict = check.judge(margin)
   match verdict {
     :passed(passed) => {
@@ -185,7 +198,7 @@ pub fn Cell.read(self, gas: Millibar, valid_days: Days) -> Reading fails Rejecti
         and result.unchecked_above is none
         and @written is :calibrated(held)
         and outputs_follow(line, limit)
-        and 100 * limit >= 90 * held.oxygen.units {
+        and 100 * limit >= 90 * (held.pot?.output else held.oxygen).units {
       result.output.units == line.at(1000 * gas)
     }
   }
@@ -210,7 +223,7 @@ pub fn Cell.read(self, gas: Millibar, valid_days: Days) -> Reading fails Rejecti
   Reading {
     output,
     millibar: partial_pressure(held, output),
-    unchecked_above: if is_unchecked(held, output) { held.ambient } else { none },
+    unchecked_above: if is_unchecked(held, output) { held.richest().pressure } else { none },
   }
 }
 

@@ -4,7 +4,7 @@
 import cli
 import io
 import system { Stdout }
-import ./bench { Bench, NameError }
+import ./bench { Bench, Mistake }
 import ./calibration { Margin }
 import ./cell { Cell }
 import ./model { Model }

@@ -251,8 +251,176 @@ test "--valid takes only a whole number from 0 to 100,000, as the help says" wit
   })
 }
 
+test "a pass in the pot moves the mark, until a plain calibration replaces it" with scenarios {
+  input = """
+    cell A
+    calibrate A --pot 1600
+    read A 1300
+    read A 1439
+    read A 1440
+    status A
+    calibrate A
+    read A 1300
+    status A
+    """
+  stdout = """
+    A: {sound}, pot 79.351 mV at 1600 mbar, expected 79.351 mV
+    A: 1299 mbar (64.472 mV)
+    A: 1438 mbar (71.366 mV)
+    A: at least 1439 mbar (71.416 mV), unchecked above 1600 mbar
+    A: 0 days old, drift 0%, limit 150.000 mV, calibrated at 10.500 mV in air and 50.239 mV in oxygen, checked to 1600 mbar
+    A: {sound}
+    A: at least 1299 mbar (64.472 mV), unchecked above 1013 mbar
+    A: 0 days old, drift 0%, limit 150.000 mV, calibrated at 10.500 mV in air and 50.239 mV in oxygen
+
+    """
+  with_tool(() => {
+    expect run_command("", input: input) == CommandResult { stdout }
+  })
+}
+
+test "a cell fails in the pot a microvolt past the margin, and the mark goes by its output"
+    with scenarios {
+  input = """
+    cell A --limit 75.384
+    cell B --limit 75.383
+    calibrate A --pot 1600
+    calibrate B --pot 1600
+    read A 1367
+    read A 1369
+    read A 2000
+    read B 700
+    """
+  stdout = """
+    A: {sound}, pot 75.384 mV at 1600 mbar, expected 79.351 mV
+    B: CURRENT-LIMITED: air 10.500 mV, oxygen 50.239 mV, expected 50.239 mV, pot 75.383 mV at 1600 mbar, expected 79.351 mV
+    A: 1366 mbar (67.795 mV)
+    A: at least 1368 mbar (67.894 mV), unchecked above 1600 mbar
+    A: at least 1519 mbar (75.384 mV), unchecked above 1600 mbar
+    B: reading rejected: flagged as current-limited
+
+    """
+  with_tool(() => {
+    expect run_command("", input: input) == CommandResult { exit_code: 1, stdout }
+  })
+}
+
+test "a cell that fails at ambient pressure stays out of the pot, and any pass clears it"
+    with scenarios {
+  input = """
+    cell A --limit 40
+    calibrate A --pot 1600
+    status A
+    limit A 120
+    calibrate A --pot 3000
+    read A 700
+    calibrate A
+    calibrate A --pot 16000
+    read A 700
+    """
+  stdout = """
+    A: CURRENT-LIMITED: air 10.500 mV, oxygen 40.000 mV, expected 50.239 mV
+    A: 0 days old, drift 0%, limit 40.000 mV, flagged as current-limited
+    A: calibration refused: the pot would give 148.783 mV, above the rated 130.000 mV
+    A: reading rejected: flagged as current-limited
+    A: {sound}
+    A: calibration refused: the pot would give 793.512 mV, above the rated 130.000 mV
+    A: reading rejected: not calibrated
+
+    """
+  with_tool(() => {
+    expect run_command("", input: input) == CommandResult { exit_code: 1, stdout }
+  })
+}
+
+test "a calibration with a pot expires as a whole" with scenarios {
+  input = """
+    cell A
+    calibrate A --pot 1600
+    age A 7
+    read A 1300
+    read A 1700
+    age A 1
+    read A 1300
+    status A
+    """
+  stdout = """
+    A: calibrated: air 8.810 mV, oxygen 42.155 mV, expected 42.153 mV, pot 79.351 mV at 1600 mbar, expected 79.347 mV
+    A: 1298 mbar (64.427 mV)
+    A: at least 1698 mbar (84.251 mV), unchecked above 1600 mbar
+    A: reading rejected: calibration expired
+    A: 8 days old, drift 0.08%, limit 149.000 mV, calibration expired
+
+    """
+  with_tool(() => {
+    expect run_command("--ambient 850 --valid 7", input: input)
+      == CommandResult { exit_code: 1, stdout }
+  })
+}
+
+test "the pot isn't used if the line, as it's shown, is above the rated maximum" with scenarios {
+  input = """
+    cell A --rated-max 79.342
+    cell B --rated-max 79.343
+    cell C --rated-max 79.351
+    calibrate A --pot 1600
+    calibrate B --pot 1600
+    calibrate C --pot 1600
+    status B
+    """
+  stdout = """
+    A: calibration refused: the pot would give 79.343 mV, above the rated 79.342 mV
+    B: calibration refused: 79.351 mV is outside the rated 1.000 to 79.343 mV
+    C: calibrated: air 7.255 mV, oxygen 34.716 mV, expected 34.712 mV, pot 79.351 mV at 1600 mbar, expected 79.343 mV
+    B: 0 days old, drift 0%, limit 150.000 mV, not calibrated
+
+    """
+  with_tool(() => {
+    expect run_command("--ambient 700", input: input) == CommandResult { exit_code: 1, stdout }
+  })
+}
+
+test "a pot that isn't above the ambient pressure, or is above 100,000, changes nothing"
+    with scenarios {
+  input = """
+    cell A
+    calibrate A --pot 1600
+    calibrate A --pot 1013
+    calibrate A --pot 100001
+    read A 1300
+    calibrate A --pot 1014
+    """
+  stdout = """
+    A: {sound}, pot 79.351 mV at 1600 mbar, expected 79.351 mV
+    A: 1299 mbar (64.472 mV)
+    A: {sound}, pot 50.288 mV at 1014 mbar, expected 50.288 mV
+
+    """
+  stderr = """
+    o2cell: line 3: --pot: has to be above the ambient pressure of 1013 mbar
+    o2cell: line 4: --pot: has to be above the ambient pressure, and at most 100000
+
+    """
+  with_tool(() => {
+    expect run_command("", input: input) == CommandResult { exit_code: 2, stdout, stderr }
+  })
+}
+
+test "any other --pot is a mistake that names it, and doesn't restart the count of days"
+    with scenarios {
+  pot = each("", "0", "-1600", "1013", "1600.5", "1,600", "1e4", "high", "18446744073709553216")
+  name = each("A", "unknown")
+  input = "cell A\ncalibrate A\nage A 30\ncalibrate {name} --pot {pot}\nage A 1\nread A 700\n"
+  with_tool(() => {
+    result = run_command("", input: input)
+    expect result.exit_code == 2 and result.stderr.starts_with("o2cell: line 4: --pot")
+    expect result.stdout == "A: {sound}\nA: reading rejected: calibration expired\n"
+  })
+}
+
 test "every step needs a cell that exists" with scenarios {
-  step = each("calibrate B", "read B 1", "age B 1", "limit B 1", "status B")
+  step =
+    each("calibrate B", "calibrate B --pot 1600", "read B 1", "age B 1", "limit B 1", "status B")
   with_tool(() => {
     expect run_command("", input: "cell A\n{step}")
       == CommandResult { exit_code: 2, stderr: "o2cell: line 2: there's no cell named B\n" }
@@ -417,9 +585,10 @@ test "no mix of line endings loses a step quietly" (lines: List<(Content, LineEn
 
 test "help lists the steps, or one step's options" with scenarios {
   with_tool(() => {
-    result = run_command("", input: "help\nhelp cell\n")
+    result = run_command("", input: "help\nhelp cell\nhelp calibrate\n")
     expect result is CommandResult { exit_code: 0, stderr: "", .. }
     expect result.stdout.contains("calibrate") and result.stdout.contains("--rated-max MV")
+    expect result.stdout.contains("--pot MBAR")
   })
 }
 

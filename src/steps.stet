@@ -1,7 +1,7 @@
 // The steps that a technician writes, one on each line.
 import cli
 import ./model { RatedRange, Traits }
-import ./units { Days, Millibar, Millivolts, Percent }
+import ./units { Days, Millibar, Millivolts, Percent, Pot }
 
 // Every answer starts with its cell's name, so one that acted on a terminal could hide the rest.
 pub type Name = Text
@@ -9,7 +9,7 @@ pub type Name = Text
 
 pub type Step =
   | cell(name: Name, NewCell)                  // put a new cell on the bench
-  | calibrate(name: Name)                      // expose it to air, and then to pure oxygen
+  | calibrate(name: Name, CheckOptions)        // expose it to air, and then to pure oxygen
   | read(name: Name, millibar: Millibar)       // read it in a gas that has this much oxygen
   | age(name: Name, days: Days)                // let time pass for it
   | limit(name: Name, millivolts: Millivolts)  // set the most that it can give now
@@ -24,7 +24,12 @@ pub data NewCell {
   rated_max: Millivolts = 130,  // the highest output that it's rated for
 } where rated_min <= rated_max, "--rated-min is above --rated-max"
 
+pub data CheckOptions {
+  pot: Pot? = none,  // then check it in oxygen at this pressure (above the ambient, up to 100000)
+}
+
 pub Step is cli.Cli
+pub CheckOptions is cli.Cli { pot as "--pot MBAR" }
 
 pub NewCell is cli.Cli {
   air as "--air MV",

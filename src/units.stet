@@ -10,6 +10,11 @@ pub type Millibar = Int where 0 <= it <= 100_000
 // than 500, and a check in gas that thin would hide a cell's wear.
 pub type Ambient = Int where 500 <= it <= 100_000
 
+// The pressure of pure oxygen in the pot, in millibar. The bench checks that it's above the
+// ambient.
+pub type Pot = Int
+  where 0 <= it <= 100_000, "has to be above the ambient pressure, and at most 100000"
+
 // Air is 20.9% oxygen.
 pub const air_oxygen_per_mille = 209
 
