@@ -1,7 +1,7 @@
 // The cells of one run. Each step is carried out here, and its answer is printed.
 import io
 import ./calibration { Check, Margin }
-import ./cell { Cell, PotTooHigh, Reading, Rejection }
+import ./cell { Cell, PotRefusal, Reading, Rejection }
 import ./model { Model, OutOfRange, RatedRange }
 import ./steps { NewCell, Step }
 import ./units { Ambient, Days, Millibar, Millivolts, Pot }
@@ -148,8 +148,9 @@ fn Bench.calibrate(edit self, name: Str, pot: Pot?) -> Ending {
   outcome = found.calibrate(@ambient, @margin, pot) catch e {
     reason: Text = match e {
       OutOfRange(failure) => describe_out_of_range(failure, found.rated)
-      PotTooHigh(refusal) =>
-        "the pot would give {refusal.expected} mV, above the rated {found.rated.high} mV"
+      PotRefusal(:too_low(needed)) => "needs a pot of at least {needed} mbar"
+      PotRefusal(:too_high(expected)) =>
+        "the pot would give {expected} mV, above the rated {found.rated.high} mV"
     }
 
     return refuse(name, "calibration refused: {reason}")
@@ -178,7 +179,7 @@ fn Bench.read(self, name: Str, gas: Millibar) -> Ending {
   claim (succeeds and result is :done) == (Cell.read returned _)
   claim every Cell.read(asked, _, _) returned reading { has_printed_reading(name, asked, reading) }
 
-  claim if @cells.get(name) is some(named) and named.written is :flagged {
+  claim if @cells.get(name) is some(named) and named.written is :flagged(_) {
     io.printed() == "{name}: reading rejected: flagged as current-limited\n"
   }
 
@@ -247,7 +248,8 @@ fn Bench.status(self, name: Str) -> Ending {
   found = @cells.get(name) else fail Mistake.unknown(name)
   standing: Text = match found.standing() {
     :uncalibrated => "not calibrated"
-    :flagged => "flagged as current-limited"
+    :flagged(none) => "flagged as current-limited"
+    :flagged(some(pot)) => "flagged as current-limited at {pot} mbar"
     :calibrated(_) if found.has_expired(@valid_days) => "calibration expired"
     :calibrated(held) => describe_calibration(held)
   }

@@ -32,8 +32,9 @@ pub data Reading {
 
 pub type Rejection = uncalibrated | flagged | expired
 
-// The line from air reaches this in the pot, which is more than the cell is rated for.
-pub data PotTooHigh { expected: Extrapolated }
+pub type PotRefusal =
+  | too_low(needed: Pot)              // The cell has failed in a higher pot than this check has.
+  | too_high(expected: Extrapolated)  // Its line would be above the rated maximum there.
 
 pub fn Cell.new(traits: Traits, rated: RatedRange) -> Cell {
   claim result.written is :uncalibrated and result.rated == rated
@@ -57,6 +58,10 @@ pub fn Cell.has_expired(self, valid_days: Days) -> Bool {
   @written is :calibrated(_) and @days_since_pass > valid_days
 }
 
+fn Cell.failed_pot(self) -> Pot? {
+  if @written is :flagged(pot) { pot } else { none }
+}
+
 // A model that has lost a flag or made up a calibration is broken, so that ends the run.
 pub fn Cell.standing(self) -> Standing {
   claim result == @written
@@ -71,7 +76,7 @@ pub fn Cell.standing(self) -> Standing {
 
 // Exposes the cell to air, to pure oxygen and then to any pot, and writes the verdict to the model.
 pub fn Cell.calibrate(edit self, ambient: Ambient, margin: Margin, pot: Pot? = none) -> Outcome
-    fails OutOfRange | PotTooHigh {
+    fails OutOfRange | PotRefusal {
   proved require if pot is some(pressure) { pressure > ambient }
 
   // The check holds what the model gave in each gas, and both outputs are in the rated range.
@@ -101,9 +106,9 @@ pub fn Cell.calibrate(edit self, ambient: Ambient, margin: Margin, pot: Pot? = n
 
   // A cell is left calibrated only by passing this check, which is also all that clears a flag.
   claim if succeeds and result.verdict is :passed(passed) { @written == :calibrated(passed) }
-  claim if succeeds and result.verdict is :current_limited { @written is :flagged }
+  claim if succeeds and result.verdict is :current_limited { @written is :flagged(_) }
   claim if fails or result.verdict is :no_output {
-    if old @written is :flagged { @written is :flagged } else { @written is :uncalibrated }
+    if old @written is :flagged(_) { @written == old @written } else { @written is :uncalibrated }
   }
 
   // Only passing restarts its count of days.
@@ -124,7 +129,14 @@ pub fn Cell.calibrate(edit self, ambient: Ambient, margin: Margin, pot: Pot? = n
     if @written is :calibrated(held) and outputs_follow(line, limit) { was_on_line(held, line) }
   }
 
-  // This comes first, so that a cell that can't finish the check doesn't keep its old calibration.
+  // A cell that has failed in the pot would pass a gentler check.
+  failed_pot = @failed_pot()
+  if failed_pot is some(needed) and not (pot is some(given) and given >= needed) {
+    fail PotRefusal.too_low(needed)
+  }
+
+  // This comes before any gas, so that a cell that can't finish the check doesn't keep its old
+  // calibration.
   @sensor.withdraw_calibration()
   if @written is :calibrated(_) { @written = :uncalibrated }
 
@@ -134,7 +146,7 @@ pub fn Cell.calibrate(edit self, ambient: Ambient, margin: Margin, pot: Pot? = n
   if pot is some(pressure) and check.judge(margin) is :passed(_) {
     // Even a sound cell stops rising somewhere above its rated range, and would be flagged there.
     expected = check.expected_at(pressure)
-    if expected.units > @rated.high.units { fail PotTooHigh { expected } }
+    if expected.units > @rated.high.units { fail PotRefusal.too_high(expected) }
     check.pot = Exposure { pressure, output: @sensor.measure(pressure * 1000, @rated) }
   }
 
@@ -146,8 +158,10 @@ pub fn Cell.calibrate(edit self, ambient: Ambient, margin: Margin, pot: Pot? = n
       @days_since_pass = 0
     }
     :current_limited => {
-      @sensor.flag()
-      @written = :flagged
+      // A pot that the cell went into is at least as high as any that it had failed.
+      highest_failed: Pot? = check.pot?.pressure else failed_pot
+      @sensor.flag(highest_failed)
+      @written = :flagged(highest_failed)
     }
     :no_output => {}
   }
@@ -169,7 +183,7 @@ pub fn Cell.read(self, gas: Millibar, valid_days: Days) -> Reading fails Rejecti
   }
 
   // Whatever the model says, there's none from a cell that's flagged, not calibrated or expired.
-  claim (fails Rejection.flagged) == (@written is :flagged)
+  claim (fails Rejection.flagged) == (@written is :flagged(_))
   claim (fails Rejection.uncalibrated) == (@written is :uncalibrated)
   claim (fails Rejection.expired) == (@written is :calibrated(_) and @days_since_pass > valid_days)
 
@@ -206,7 +220,7 @@ pub fn Cell.read(self, gas: Millibar, valid_days: Days) -> Reading fails Rejecti
   held = match @standing() {
     :calibrated(written) => written
     :uncalibrated => fail Rejection.uncalibrated
-    :flagged => fail Rejection.flagged
+    :flagged(_) => fail Rejection.flagged
   }
 
   if @has_expired(valid_days) { fail Rejection.expired }

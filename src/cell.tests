@@ -118,3 +118,15 @@ test "in any history, readings follow the last check and never exceed the gas" (
     }
   }
 }
+
+test "a check that's gentler than a failed pot measures nothing and changes nothing" {
+  var cell = new_cell()
+  cell.set_limit(70)
+  expect cell.calibrate(1013, 5, 1600).verdict == :current_limited
+  expect Model.measure.calls.size == 3
+
+  cell.set_limit(150)
+  expect cell.calibrate(1013, 5, each<Pot?>(none, 1014, 1599)) fails PotRefusal.too_low(1600)
+  expect Model.measure.calls.size == 3 and Model.withdraw_calibration.calls.size == 1
+  expect cell.standing() == :flagged(1600)
+}

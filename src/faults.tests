@@ -3,7 +3,7 @@
 import runtime
 import sim
 import tasks
-import ./calibration { Check }
+import ./calibration { Check, Exposure }
 import ./cell { Cell, Rejection }
 import ./model { Model, OutOfRange, RatedRange, Sensor, Standing, Traits }
 import ./units { Microbar, Millivolts }
@@ -48,6 +48,17 @@ test "an output out of range that's handed over in a calibration stops the progr
   expect Model.write_calibration never called
 }
 
+// At 700 mbar its line reaches 79.343 mV in the pot, where it gives 79.351 mV.
+test "an output out of range that's handed over in the pot stops the program" {
+  stop = panic_of(() => with Model = IgnoresRatedRange {} {
+    var cell = Cell.new(typical, RatedRange { low: 1, high: 79.35 })
+    _ = cell.calibrate(700, 5, 1600)
+  })
+
+  expect stop == broken_guard
+  expect Model.write_calibration never called
+}
+
 test "an output out of range that's handed over in a reading stops the program" {
   (gas, is_in_range) = each((211, false), (212, true), (1013, true), (1014, false))
   stop = panic_of(() => with Model = IgnoresRatedRange {} {
@@ -65,25 +76,37 @@ const wrong_standing: (Text, Text) =
 
 const sound_check = Check { air: 10.5, oxygen: 50.239, ambient: 1013 }
 
-// These are what the test below writes, and then calibrations that are each off in one part.
+// These are what the test below writes, and then standings that are each off in one part.
 const standings: List<Standing> = [
   :uncalibrated,
-  :flagged,
+  :flagged(none),
   :calibrated(sound_check),
+  :flagged(1600),
+  :calibrated(Check { ..sound_check, pot: Exposure { pressure: 1600, output: 79.351 } }),
+  :flagged(1599),
+  :calibrated(Check { ..sound_check, pot: Exposure { pressure: 1601, output: 79.351 } }),
+  :calibrated(Check { ..sound_check, pot: Exposure { pressure: 1600, output: 79.352 } }),
   :calibrated(Check { ..sound_check, air: 10.499 }),
   :calibrated(Check { ..sound_check, oxygen: 50.238 }),
   :calibrated(Check { ..sound_check, ambient: 1014 }),
 ]
 
 test "a standing that isn't the one last written stops the program" {
-  written = each(standings[..3])
+  written = each(standings[..5])
   answered = each(standings)
   is_reading = each(false, true)
   Model.standing.answer_next(answered)
   stop = panic_of(() => {
     var cell = Cell.new(typical, RatedRange { low: 1, high: 130 })
-    if written is :flagged { cell.set_limit(40) }
-    if written is not :uncalibrated { _ = cell.calibrate(1013, 5) }
+    match written {
+      :uncalibrated => {}
+      :calibrated(held) => _ = cell.calibrate(1013, 5, held.pot?.pressure)
+      :flagged(pot) => {
+        cell.set_limit(if pot is none { 40 } else { 70 })
+        _ = cell.calibrate(1013, 5, pot)
+      }
+    }
+
     if is_reading {
       _ = cell.read(500, 30) catch Rejection(_) {}
     } else {

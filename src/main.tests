@@ -333,6 +333,68 @@ test "a cell that fails at ambient pressure stays out of the pot, and any pass c
   })
 }
 
+test "a worn cell that passes at ambient pressure fails in the pot, and then needs that pot"
+    with scenarios {
+  input = """
+    cell A
+    age A 700
+    calibrate A
+    calibrate A --pot 1600
+    read A 700
+    calibrate A
+    calibrate A --pot 1599
+    age A 40
+    status A
+    """
+  stdout = """
+    A: calibrated: air 9.765 mV, oxygen 46.722 mV, expected 46.722 mV
+    A: CURRENT-LIMITED: air 9.765 mV, oxygen 46.722 mV, expected 46.722 mV, pot 62.500 mV at 1600 mbar, expected 73.796 mV
+    A: reading rejected: flagged as current-limited
+    A: calibration refused: needs a pot of at least 1600 mbar
+    A: calibration refused: needs a pot of at least 1600 mbar
+    A: 740 days old, drift 7.4%, limit 57.500 mV, flagged as current-limited at 1600 mbar
+
+    """
+  with_tool(() => {
+    expect run_command("", input: input) == CommandResult { exit_code: 1, stdout }
+  })
+}
+
+test "a flag keeps the highest pot that was failed, until the cell passes in one as high"
+    with scenarios {
+  input = """
+    cell A --limit 70
+    calibrate A --pot 1600
+    calibrate A --pot 2000
+    limit A 40
+    calibrate A --pot 2400
+    status A
+    limit A 150
+    calibrate A --pot 1600
+    calibrate A --pot 3000
+    status A
+    calibrate A --pot 2000
+    read A 1600
+    calibrate A
+    """
+  stdout = """
+    A: CURRENT-LIMITED: air 10.500 mV, oxygen 50.239 mV, expected 50.239 mV, pot 70.000 mV at 1600 mbar, expected 79.351 mV
+    A: CURRENT-LIMITED: air 10.500 mV, oxygen 50.239 mV, expected 50.239 mV, pot 70.000 mV at 2000 mbar, expected 99.189 mV
+    A: CURRENT-LIMITED: air 10.500 mV, oxygen 40.000 mV, expected 50.239 mV
+    A: 0 days old, drift 0%, limit 40.000 mV, flagged as current-limited at 2000 mbar
+    A: calibration refused: needs a pot of at least 2000 mbar
+    A: calibration refused: the pot would give 148.783 mV, above the rated 130.000 mV
+    A: 0 days old, drift 0%, limit 150.000 mV, flagged as current-limited at 2000 mbar
+    A: {sound}, pot 99.189 mV at 2000 mbar, expected 99.189 mV
+    A: 1599 mbar (79.351 mV)
+    A: {sound}
+
+    """
+  with_tool(() => {
+    expect run_command("", input: input) == CommandResult { exit_code: 1, stdout }
+  })
+}
+
 test "a calibration with a pot expires as a whole" with scenarios {
   input = """
     cell A

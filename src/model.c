@@ -48,7 +48,9 @@ static Condition model_Sensor_condition(Sensor *self) { return self->condition; 
 
 static Standing model_Sensor_standing(Sensor *self) { return self->standing; }
 
-static void model_Sensor_flag(Sensor *self) { self->standing = (Standing){.kind = Standing_flagged}; }
+static void model_Sensor_flag(Sensor *self, IntOrNone failed_pot) {
+  self->standing = (Standing){.kind = Standing_flagged, .flagged = failed_pot};
+}
 
 static void model_Sensor_write_calibration(Sensor *self, Check calibration) {
   self->standing = (Standing){.kind = Standing_calibrated, .calibrated = calibration};

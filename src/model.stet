@@ -1,6 +1,6 @@
 // The oxygen-sensor model. model.c answers the port.
 import ./calibration { Calibration }
-import ./units { Days, Microbar, Millivolts, Percent }
+import ./units { Days, Microbar, Millivolts, Percent, Pot }
 
 // What a cell is like when it's new, and how quickly it ages.
 pub data Traits {
@@ -18,7 +18,8 @@ pub data RatedRange { low: Millivolts, high: Millivolts } where low <= high
 
 pub data OutOfRange { output: Millivolts }
 
-pub type Standing = uncalibrated | calibrated(Calibration) | flagged
+// A flag holds the highest pot that the cell has failed since it last passed, if there's one.
+pub type Standing = uncalibrated | calibrated(Calibration) | flagged(Pot?)
 
 // One cell's state, which stays in C between calls.
 pub foreign type Sensor
@@ -30,7 +31,7 @@ pub port Model {
   Sensor.condition(self) readonly -> Condition
 
   Sensor.standing(self) readonly -> Standing
-  Sensor.flag(edit self)
+  Sensor.flag(edit self, failed_pot: Pot?)
 
   // This is the only operation that clears a flag.
   Sensor.write_calibration(edit self, calibration: Calibration)

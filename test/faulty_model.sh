@@ -40,9 +40,14 @@ expect_panic 'cell A\ncalibrate A\nread A 3000\n' "$guard" "$sound"
 standing="standing isn't the one last written"
 
 # The model withdraws no calibration and sets no flag, so a worn cell would go on giving readings.
-build_with_fault 's/self->standing = (Standing){.kind = Standing_[a-z]*};//'
+build_with_fault 's/self->standing = (Standing){.kind = Standing_[fu].*};//'
 limited='A: CURRENT-LIMITED: air 10.500 mV, oxygen 40.000 mV, expected 50.239 mV\n'
 expect_panic 'cell A\ncalibrate A\nlimit A 40\ncalibrate A\nread A 500\n' "$standing" "$sound$limited"
+
+# The model forgets the pot that a cell failed in.
+build_with_fault 's/, \.flagged = failed_pot//'
+limited='A: CURRENT-LIMITED: air 10.500 mV, oxygen 50.239 mV, expected 50.239 mV, pot 70.000 mV at 1600 mbar, expected 79.351 mV\n'
+expect_panic 'cell A --limit 70\ncalibrate A --pot 1600\nstatus A\n' "$standing" "$limited"
 
 # The model starts each cell with a calibration that nobody wrote.
 build_with_fault 's/\.standing = {.*}/.standing = {.kind = Standing_calibrated, .calibrated = {{1}, {5}, 1013}}/'
