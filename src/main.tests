@@ -1,6 +1,8 @@
 // These tests run the real main, with the real C model, on a simulated machine.
 import server/scenarios { CommandResult, becomes_true, run_command, start_command }
-import ./plain_bench { Action, Gas, Limit, Name, Rating, Settings, Strength, Wait, run_plainly }
+import ./plain_bench {
+  Action, Gas, Limit, Name, Pot, Rating, Settings, Strength, Wait, run_plainly,
+}
 
 fn with_tool(scene: fn()) {
   scenarios.run(main, autostart: false, files: [("steps", "cell A\ncalibrate A\n")], scene)
@@ -744,6 +746,26 @@ test "any check after any other gives the plain version's answers" with scenario
   expect_plain_answers(settings, session)
 }
 
+// Each round ends with a pass in the highest pot, so that its flag doesn't refuse the next one.
+test "any check after one in the pot gives the plain version's answers" with scenarios {
+  settings = each(Settings.all)
+  first = Action.calibrate_in(each(Pot.deep, Pot.highest))
+  checks = Pot.all.map(pot => Action.calibrate_in(pot)) + [Action.calibrate]
+  var session: List<(Name, Action)> = [(:a, :add(:typical, :usual))]
+  for earlier in Limit.all {
+    for later in Limit.all {
+      for second in checks {
+        session.extend([(:a, :limit(earlier)), (:a, first), (:a, :limit(later)), (:a, second)])
+        session.extend([(:a, :limit(:sound)), (:a, :status)])
+        session.extend([(:a, :read(:marked)), (:a, :read(:pot_unmarked)), (:a, :read(:pot_marked))])
+        session.push((:a, :calibrate_in(:highest)))
+      }
+    }
+  }
+
+  expect_plain_answers(settings, session)
+}
+
 // Whatever comes between two waits, only a pass of the same cell may restart its count.
 test "any step between two waits gives the plain version's answers" with scenarios {
   settings = each(Settings.all)
@@ -751,6 +773,9 @@ test "any step between two waits gives the plain version's answers" with scenari
     [(:a, :status), (:a, :read(:air)), (:a, :limit(:sound)), (:a, :add(:typical, :usual))],
     [(:b, :age(:months)), (:b, :calibrate)],
     [(:a, :calibrate)],
+    [(:a, :calibrate_in(:lowest))],
+    [(:a, :calibrate_in(:open))],
+    [(:a, :calibrate_in(:too_high))],
     [(:a, :limit(:worn)), (:a, :calibrate)],
     [(:a, :limit(:dead)), (:a, :calibrate)],
   )

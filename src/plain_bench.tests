@@ -19,25 +19,42 @@ pub table Rating | low: Int | high: Int {
   any_output     | 0        | 1_000_000
 }
 
-// A new, typical cell at 1013 mbar needs 47.728 mV to pass a margin of 5%.
+// A new, typical cell at 1013 mbar needs 47.728 mV to pass a margin of 5%, and 75.384 mV in a pot
+// at 1600 mbar.
 pub table Limit | microvolts: Int {
   sound         | 150_000
   just_passing  | 47_728
   just_failing  | 47_727
+  pot_passing   | 75_384
+  pot_failing   | 75_383
   worn          | 4000
   dead          | 0
 }
 
-// A new, typical cell at 1013 mbar reaches 90% of its output in oxygen at 912 mbar.
-pub table Gas | millibar: Int {
-  oxygen      | 1013
-  air         | 212
-  thin        | 211
-  unmarked    | 911
-  marked      | 912
-  rich        | 1014
-  deep        | 6000
-  nitrogen    | 0
+// A new, typical cell at 1013 mbar reaches 90% of its output in oxygen at 912 mbar, and of
+// that in a pot at 1600 mbar at 1440.
+pub table Gas  | millibar: Int {
+  oxygen       | 1013
+  air          | 212
+  thin         | 211
+  unmarked     | 911
+  marked       | 912
+  rich         | 1014
+  pot_unmarked | 1439
+  pot_marked   | 1440
+  deep         | 6000
+  nitrogen     | 0
+}
+
+// A new, typical cell at 1013 mbar is still within 130 mV at `highest`. At that ambient pressure,
+// `open` is a mistake.
+pub table Pot | millibar: Int {
+  deep        | 1600
+  just_lower  | 1599
+  highest     | 2621
+  too_high    | 2622
+  lowest      | 1014
+  open        | 1013
 }
 
 pub table Wait | days: Int {
@@ -56,7 +73,14 @@ pub table Settings | ambient: Int | margin: Int | valid_days: Int {
   mountain         | 700          | 20          | 100_000
 }
 
-pub type Action = add(Strength, Rating) | calibrate | read(Gas) | age(Wait) | limit(Limit) | status
+pub type Action =
+  | add(Strength, Rating)
+  | calibrate
+  | calibrate_in(Pot)
+  | read(Gas)
+  | age(Wait)
+  | limit(Limit)
+  | status
 
 // The line that asks the real command for this.
 pub fn Action.line(self, name: Name) -> Text {
@@ -65,6 +89,7 @@ pub fn Action.line(self, name: Name) -> Text {
       "cell {name} --air {mv(strength.air)} --drift {percent(strength.drift_ppm)}"
         + " --wear {mv(strength.wear)} --rated-min {mv(rating.low)} --rated-max {mv(rating.high)}"
     :calibrate => "calibrate {name}"
+    :calibrate_in(pot) => "calibrate {name} --pot {pot.millibar}"
     :read(gas) => "read {name} {gas.millibar}"
     :age(wait) => "age {name} {wait.days}"
     :limit(limit) => "limit {name} {mv(limit.microvolts)}"
@@ -85,6 +110,8 @@ type PlainCell {
   limit: Int = 150_000,
   is_flagged: Bool = false,
   calibration: (Int, Int)? = none,  // Its outputs in air and in oxygen.
+  richest: (Int, Int) = (0, 0),     // That calibration's richest gas, and its output there.
+  failed_pots: List<Int> = [],      // All since it last passed.
   passed_on_day: Int = 0,
 }
 
@@ -106,7 +133,11 @@ fn PlainCell.measure(self, microbar: Int, refusal: Str) -> Int {
   output
 }
 
-fn PlainCell.calibrate(edit self, settings: Settings) -> Text {
+fn PlainCell.calibrate(edit self, settings: Settings, pot: Int?) -> Text {
+  if @failed_pots.max() is some(highest) and (pot else 0) < highest {
+    fail Refusal { answer: "calibration refused: needs a pot of at least {highest} mbar" }
+  }
+
   @calibration = none
   air = @measure(209 * settings.ambient, "calibration refused")
   oxygen = @measure(1000 * settings.ambient, "calibration refused")
@@ -114,19 +145,48 @@ fn PlainCell.calibrate(edit self, settings: Settings) -> Text {
     fail Refusal { answer: "calibration refused: no output in air" }
   }
 
-  outputs = "air {mv(air)} mV, oxygen {mv(oxygen)} mV, expected {mv(air * 1000 / 209)} mV"
+  var outputs = "air {mv(air)} mV, oxygen {mv(oxygen)} mV, expected {mv(air * 1000 / 209)} mV"
   shortfall = 1000 * air - 209 * oxygen
-  @is_flagged = 100 * shortfall > settings.margin * 1000 * air
-  if @is_flagged { fail Refusal { answer: "CURRENT-LIMITED: {outputs}" } }
+  if 100 * shortfall > settings.margin * 1000 * air {
+    @is_flagged = true
+    fail Refusal { answer: "CURRENT-LIMITED: {outputs}" }
+  }
 
+  @richest = (settings.ambient, oxygen)
+  if pot is some(millibar) {
+    // The line reaches above / below.
+    above = air * millibar * 1000
+    below = 209 * settings.ambient
+    expected = above / below
+    if expected > @rating.high {
+      reason = "the pot would give {mv(expected)} mV, above the rated {mv(@rating.high)} mV"
+      fail Refusal { answer: "calibration refused: {reason}" }
+    }
+
+    output = @measure(1000 * millibar, "calibration refused")
+    outputs.add(", pot {mv(output)} mV at {millibar} mbar, expected {mv(expected)} mV")
+    if 100 * (above - output * below) > settings.margin * above {
+      @is_flagged = true
+      @failed_pots.push(millibar)
+      fail Refusal { answer: "CURRENT-LIMITED: {outputs}" }
+    }
+
+    @richest = (millibar, output)
+  }
+
+  @is_flagged = false
+  @failed_pots = []
   @calibration = (air, oxygen)
   @passed_on_day = @days
   "calibrated: {outputs}"
 }
 
 fn PlainCell.read(self, settings: Settings, gas: Int) -> Text {
-  (air, oxygen) = @calibration
-    else fail Refusal { answer: "reading rejected: {@standing(settings)}" }
+  if @is_flagged {
+    fail Refusal { answer: "reading rejected: flagged as current-limited" }
+  }
+
+  (air, oxygen) = @calibration else fail Refusal { answer: "reading rejected: not calibrated" }
   if @days > @last_good_day(settings) {
     fail Refusal { answer: "reading rejected: calibration expired" }
   }
@@ -141,15 +201,18 @@ fn PlainCell.read(self, settings: Settings, gas: Int) -> Text {
   }
 
   reading = "{millibar} mbar ({mv(output)} mV)"
-  if 10 * (oxygen - output) > oxygen { return reading }
-  "at least {reading}, unchecked above {settings.ambient} mbar"
+  (checked_to, most) = @richest
+  if 10 * (most - output) > most { return reading }
+  "at least {reading}, unchecked above {checked_to} mbar"
 }
 
 fn PlainCell.standing(self, settings: Settings) -> Text {
+  if @failed_pots.max() is some(highest) { return "flagged as current-limited at {highest} mbar" }
   if @is_flagged { return "flagged as current-limited" }
   (air, oxygen) = @calibration else return "not calibrated"
   if @days > @last_good_day(settings) { return "calibration expired" }
-  "calibrated at {mv(air)} mV in air and {mv(oxygen)} mV in oxygen"
+  ending: Text = if @richest.0 > settings.ambient { ", checked to {@richest.0} mbar" } else { "" }
+  "calibrated at {mv(air)} mV in air and {mv(oxygen)} mV in oxygen{ending}"
 }
 
 fn PlainCell.status(self, settings: Settings) -> Text {
@@ -160,7 +223,8 @@ fn PlainCell.status(self, settings: Settings) -> Text {
 // Returns none for a step that has no answer.
 fn PlainCell.take_step(edit self, settings: Settings, action: Action) -> Text? {
   match action {
-    :calibrate => return @calibrate(settings)
+    :calibrate => return @calibrate(settings, none)
+    :calibrate_in(pot) => return @calibrate(settings, pot.millibar)
     :read(gas) => return @read(settings, gas.millibar)
     :status => return @status(settings)
     :limit(limit) => @limit = limit.microvolts
@@ -190,6 +254,9 @@ pub fn run_plainly(settings: Settings, steps: [(Name, Action)]) -> Transcript {
       } else {
         cells[name] = PlainCell { strength, rating }
       }
+    } else if action is :calibrate_in(pot) and pot.millibar <= settings.ambient {
+      ambient = "the ambient pressure of {settings.ambient} mbar"
+      transcript.add_mistake(index, "--pot: has to be above {ambient}")
     } else if edit cells.get(name) is some(cell) {
       answer = cell.take_step(settings, action) catch refusal {
         transcript.exit_code = max(transcript.exit_code, 1)

@@ -28,3 +28,33 @@ A: at least 99999 mbar (944.657 mV), unchecked above 100000 mbar
 A: 100,000 days old, drift 100%, limit 0.000 mV, calibrated at 197.433 mV in air and 944.657 mV in oxygen
 A: 100,001 days old, drift 100%, limit 0.000 mV, calibration expired
 END
+
+# Each of 20,000 cells goes into the pot, and then has a plain check. Every other one fails the pot.
+awk 'BEGIN {
+  for (i = 0; i < 20000; i++) {
+    print "cell c" i " --limit " (i % 2 ? 70 : 150) "\ncalibrate c" i " --pot 1600"
+    print "read c" i " 1300\ncalibrate c" i
+  }
+}' > steps
+code=0
+"$PROGRAM" steps > out || code=$?
+[ "$code" = 1 ]
+[ "$(grep -c '[02468]: 1299 mbar (64.472 mV)$' out)" = 10000 ]
+[ "$(grep -c '[13579]: calibration refused: needs a pot of at least 1600 mbar$' out)" = 10000 ]
+
+code=0
+"$PROGRAM" --ambient 99999 > out <<END || code=$?
+cell A --air 2 --limit 1000 --rated-max 1000
+calibrate A --pot 100000
+read A 100000
+limit A 897.42
+calibrate A --pot 100000
+status A
+END
+[ "$code" = 1 ]
+diff - out <<END
+A: calibrated: air 197.431 mV, oxygen 944.647 mV, expected 944.645 mV, pot 944.657 mV at 100000 mbar, expected 944.655 mV
+A: at least 99999 mbar (944.657 mV), unchecked above 100000 mbar
+A: CURRENT-LIMITED: air 197.431 mV, oxygen 897.420 mV, expected 944.645 mV, pot 897.420 mV at 100000 mbar, expected 944.655 mV
+A: 0 days old, drift 0%, limit 897.420 mV, flagged as current-limited at 100000 mbar
+END
