@@ -1,7 +1,7 @@
 // The cells of one run. Each step is carried out here, and its answer is printed.
 import io
 import ./calibration { Check, Margin }
-import ./cell { Cell, PotRefusal, Reading, Rejection }
+import ./cell { Cell, PotRefusal, Reading, Rejection, keeps_failed_pot }
 import ./model { Model, OutOfRange, RatedRange }
 import ./steps { NewCell, Step }
 import ./units { Ambient, Days, Millibar, Millivolts, Pot }
@@ -19,6 +19,13 @@ pub type Bench {
   // No cell is lost, or given another rated range.
   claim every method {
     every name, was in old @cells { @cells.get(name) is some(now) and now.rated == was.rated }
+  }
+
+  // No step lets a cell off a pot that it has failed.
+  claim every method {
+    every name, was in old @cells {
+      @cells.get(name) is some(now) and keeps_failed_pot(was.written, now.written)
+    }
   }
 
 // A step is `refused` if it shows a fault in the cell, or asks for a reading that can't be given.
@@ -129,6 +136,9 @@ fn Bench.calibrate(edit self, name: Str, pot: Pot?) -> Ending {
       and margin == old @margin
       and given_pot == pot
   }
+
+  // A line with a mistake isn't a check.
+  claim if fails { identical(@cells, old @cells) }
 
   // The bench keeps the cell as the check left it, and the step is refused unless it passed.
   claim every Cell.calibrate(checked, _, _, _) returned _ {

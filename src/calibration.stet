@@ -63,6 +63,20 @@ pub spec fn is_short_in_pot(check: Check, margin: Margin) -> Bool {
       > margin.units * 1000 * check.air.units * pot.pressure
 }
 
+// A cell whose output has stopped rising can't get past a pot that it failed by taking a higher
+// one.
+pub proof fn higher_pot_is_no_gentler(
+  check: Check,
+  failed: Exposure,
+  higher: Millibar,
+  margin: Margin,
+) {
+  require Check { ..check, pot: failed }.judge(margin) is :current_limited
+  require higher >= failed.pressure
+  claim Check { ..check, pot: Exposure { ..failed, pressure: higher } }.judge(margin)
+    is :current_limited
+}
+
 // Returns where the line from air reaches pure oxygen at this pressure, rounded down.
 pub fn Check.expected_at(self, pressure: Millibar) -> Extrapolated {
   Extrapolated.units(@air.units * 1000 * pressure / (air_oxygen_per_mille * @ambient))

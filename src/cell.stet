@@ -1,7 +1,7 @@
 // Calibrating and reading one cell, by way of the model.
 import ./calibration {
-  Check, Exposure, Extrapolated, Line, Margin, Verdict, is_supported, is_unchecked,
-  never_overstates, partial_pressure, was_on_line,
+  Check, Exposure, Extrapolated, Line, Margin, Verdict, is_short_in_oxygen, is_short_in_pot,
+  is_supported, is_unchecked, never_overstates, partial_pressure, was_on_line,
 }
 import ./model { Condition, Model, OutOfRange, RatedRange, Sensor, Standing, Traits }
 import ./units { Ambient, Days, Millibar, Millivolts, Pot, air_oxygen_per_mille }
@@ -17,6 +17,15 @@ pub type Cell {
   claim if @written is :calibrated(held) {
     is_rated(@rated, held.air) and is_rated(@rated, held.oxygen) and held.oxygen > 2 * held.air
   }
+
+  // The same range holds in the pot, which is always the richest gas of a calibration that has one.
+  claim if @written is :calibrated(held) and held.pot is some(pot) {
+    is_rated(@rated, pot.output) and pot.pressure > held.ambient
+  }
+
+  // After a failure in the pot, a cell stays flagged at that pressure or higher until it holds a
+  // calibration from a pot at least as high.
+  claim every method { keeps_failed_pot(old @written, @written) }
 
   // Only a calibration changes a cell's standing, and nothing changes its rated range.
   claim every method except [calibrate] { @written == old @written }
@@ -88,11 +97,55 @@ pub fn Cell.calibrate(edit self, ambient: Ambient, margin: Margin, pot: Pot? = n
       and is_rated(@rated, result.check.oxygen)
   }
 
+  // A cell goes into the pot exactly when there's one and it has passed at ambient pressure.
+  claim if succeeds {
+    (result.check.pot is not none)
+      == (pot is not none and result.check.air > 0 and not is_short_in_oxygen(result.check, margin))
+  }
+
+  claim if succeeds and result.check.pot is some(exposure) {
+    pot == exposure.pressure
+      and Model.measure(oxygen: exposure.pressure * 1000) returned exposure.output
+      and is_rated(@rated, exposure.output)
+  }
+
+  // Nothing about the pot can save a cell from the flag that it earns at ambient pressure.
+  claim every Model.measure(_, thin, _) returned air {
+    every Model.measure(_, pure, _) returned oxygen {
+      if thin == ambient * 209
+          and pure == ambient * 1000
+          and is_short_in_oxygen(Check { air, oxygen, ambient }, margin) {
+        succeeds and result.verdict is :current_limited and result.check.pot is none
+      }
+    }
+  }
+
+  // No cell is passed or condemned in a pot where its line is above the rated maximum, and that's
+  // the only pot that's too high.
+  claim if succeeds and result.check.pot is some(exposure) {
+    not is_above_rated(@rated, result.check.air, ambient, exposure.pressure)
+  }
+
+  claim if fails PotRefusal.too_high(_) {
+    pot is some(pressure)
+      and any Model.measure(_, oxygen, _) returned air {
+        oxygen == ambient * 209 and is_above_rated(@rated, air, ambient, pressure)
+      }
+  }
+
+  // A check is too low exactly when the cell has failed a higher pot. It then does nothing at all.
+  claim (fails PotRefusal.too_low(_))
+    == (old @written is :flagged(some(failed)) and if pot is some(pressure) { pressure < failed })
+  claim if fails PotRefusal.too_low(_) {
+    Model.measure never called and Model.withdraw_calibration never called
+  }
+
   // An output is out of range only if the model refuses it, by this cell's own rated range.
   claim (fails OutOfRange) == (Model.measure failed)
   claim before Model.measure(_, _, rated) { rated == old @rated }
 
-  // The old calibration is withdrawn before anything can fail, and never after the new one is in.
+  // The old calibration is withdrawn before anything is measured, and never after the new one is
+  // in.
   claim before Model.measure(_, _, _) { Model.withdraw_calibration returned _ }
   claim before Model.withdraw_calibration(_) { Model.write_calibration never called }
 
@@ -106,9 +159,25 @@ pub fn Cell.calibrate(edit self, ambient: Ambient, margin: Margin, pot: Pot? = n
 
   // A cell is left calibrated only by passing this check, which is also all that clears a flag.
   claim if succeeds and result.verdict is :passed(passed) { @written == :calibrated(passed) }
-  claim if succeeds and result.verdict is :current_limited { @written is :flagged(_) }
   claim if fails or result.verdict is :no_output {
     if old @written is :flagged(_) { @written == old @written } else { @written is :uncalibrated }
+  }
+
+  // A failure in the pot flags it at that pressure. One at ambient keeps any pressure that it had.
+  claim if succeeds and result.verdict is :current_limited {
+    @written is :flagged(highest)
+      and Model.flag(failed_pot: highest) called
+      and match result.check.pot {
+        some(exposure) => highest == exposure.pressure
+        none => if old @written is :flagged(earlier) { highest == earlier } else { highest is none }
+      }
+  }
+
+  // It never passes by skipping the pot, or with an output that's too far below the line.
+  claim if @written is :calibrated(held) {
+    held.pot?.pressure == pot
+      and not is_short_in_oxygen(held, margin)
+      and not is_short_in_pot(held, margin)
   }
 
   // Only passing restarts its count of days.
@@ -239,6 +308,21 @@ pub fn Cell.read(self, gas: Millibar, valid_days: Days) -> Reading fails Rejecti
     millibar: partial_pressure(held, output),
     unchecked_above: if is_unchecked(held, output) { held.richest().pressure } else { none },
   }
+}
+
+pub spec fn keeps_failed_pot(earlier: Standing, later: Standing) -> Bool {
+  if earlier is :flagged(some(failed)) {
+    match later {
+      :uncalibrated => false
+      :flagged(highest) => highest is some(pressure) and pressure >= failed
+      :calibrated(held) => held.pot is some(pot) and pot.pressure >= failed
+    }
+  }
+}
+
+// Whether the line from air, rounded down, is above the rated maximum at this pressure.
+spec fn is_above_rated(rated: RatedRange, air: Millivolts, ambient: Ambient, pot: Int) -> Bool {
+  1000 * air.units * pot >= (rated.high.units + 1) * 209 * ambient
 }
 
 spec fn is_rated(rated: RatedRange, output: Millivolts) -> Bool {
