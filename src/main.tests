@@ -397,6 +397,23 @@ test "a flag keeps the highest pot that was failed, until the cell passes in one
   })
 }
 
+// README.md gives these pots. Each limit is the least that passes its pot, or is well above it.
+test "1600 mbar is unmarked from a pot of 1778, or 1872 if the cell only just passes"
+    with scenarios {
+  (limit, pot, reading) = each<(Str, Int, Str)>(
+    ("150", 1777, "at least 1599 mbar (79.351 mV), unchecked above 1777 mbar"),
+    ("150", 1778, "1599 mbar (79.351 mV)"),
+    ("88.152", 1871, "at least 1599 mbar (79.351 mV), unchecked above 1871 mbar"),
+    ("88.199", 1872, "1599 mbar (79.351 mV)"),
+  )
+
+  with_tool(() => {
+    result =
+      run_command("", input: "cell A --limit {limit}\ncalibrate A --pot {pot}\nread A 1600\n")
+    expect result.exit_code == 0 and result.stdout.ends_with("\nA: {reading}\n")
+  })
+}
+
 test "a calibration with a pot expires as a whole" with scenarios {
   input = """
     cell A
