@@ -103,6 +103,7 @@ pub fn Bench.run(edit self, step: Step) -> Ending fails Mistake {
   match step {
     :cell(name, options) => @add(name, options)
     :calibrate(name, options) => @calibrate(name, options.pot)
+    :restore(name) => @restore(name)
     :read(name, gas) => @read(name, gas)
     :age(name, days) => @age(name, days)
     :limit(name, limit) => @set_limit(name, limit)
@@ -172,6 +173,21 @@ fn Bench.calibrate(edit self, name: Str, pot: Pot?) -> Ending {
     :current_limited => refuse(name, "CURRENT-LIMITED: {outputs}")
     :no_output => refuse(name, "calibration refused: no output in air")
   }
+}
+
+fn Bench.restore(edit self, name: Str) -> Ending {
+  edit found = @cells.get(name) else fail Mistake.unknown(name)
+  restored = found.restore(@valid_days) catch e {
+    reason = match e {
+      :nothing_lost => "nothing to restore"
+      :expired => "calibration expired"
+      :flagged => "flagged as current-limited"
+    }
+
+    return refuse(name, "restore refused: {reason}")
+  }
+
+  report(name, "restored: {describe_calibration(restored)}")
 }
 
 fn Bench.read(self, name: Str, gas: Millibar) -> Ending {

@@ -1,7 +1,7 @@
 // Calibrating and reading one cell, by way of the model.
 import ./calibration {
-  Check, Exposure, Extrapolated, Line, Margin, Verdict, is_short_in_oxygen, is_short_in_pot,
-  is_supported, is_unchecked, never_overstates, partial_pressure, was_on_line,
+  Calibration, Check, Exposure, Extrapolated, Line, Margin, Verdict, is_short_in_oxygen,
+  is_short_in_pot, is_supported, is_unchecked, never_overstates, partial_pressure, was_on_line,
 }
 import ./model { Condition, Model, OutOfRange, RatedRange, Sensor, Standing, Traits }
 import ./units { Ambient, Days, Millibar, Millivolts, Pot, air_oxygen_per_mille }
@@ -11,7 +11,8 @@ pub type Cell {
   sensor: Sensor,
   pub readonly rated: RatedRange,
   pub readonly written: Standing = :uncalibrated,  // What the model should hold, to check it by.
-  pub readonly days_since_pass: Int = 0,           // This only matters while it's calibrated.
+  pub readonly last_pass: Calibration? = none,     // This is kept when the model's is withdrawn.
+  pub readonly days_since_pass: Int = 0,           // This only matters once it has passed.
 }
   // No cell holds a calibration that came from an output out of range, or from one that's flat.
   claim if @written is :calibrated(held) {
@@ -44,6 +45,8 @@ pub type Rejection = uncalibrated | flagged | expired
 pub type PotRefusal =
   | too_low(needed: Pot)              // The cell has failed in a higher pot than this check has.
   | too_high(expected: Extrapolated)  // Its line would be above the rated maximum there.
+
+pub type RestoreRefusal = nothing_lost | expired | flagged
 
 pub fn Cell.new(traits: Traits, rated: RatedRange) -> Cell {
   claim result.written is :uncalibrated and result.rated == rated
@@ -224,6 +227,7 @@ pub fn Cell.calibrate(edit self, ambient: Ambient, margin: Margin, pot: Pot? = n
     :passed(passed) => {
       @sensor.write_calibration(passed)
       @written = :calibrated(passed)
+      @last_pass = passed
       @days_since_pass = 0
     }
     :current_limited => {
@@ -236,6 +240,20 @@ pub fn Cell.calibrate(edit self, ambient: Ambient, margin: Margin, pot: Pot? = n
   }
 
   Outcome { check, verdict }
+}
+
+// Writes the calibration from the cell's last pass back to the model, and returns it.
+pub fn Cell.restore(edit self, valid_days: Days) -> Calibration fails RestoreRefusal {
+  lost = @last_pass else fail RestoreRefusal.nothing_lost
+  if @written is :calibrated(_) { fail RestoreRefusal.nothing_lost }
+  if @days_since_pass > valid_days { fail RestoreRefusal.expired }
+
+  // Writing a calibration would clear the flag, which only a fresh pass may do.
+  if @written is :flagged(_) { fail RestoreRefusal.flagged }
+
+  @sensor.write_calibration(lost)
+  @written = :calibrated(lost)
+  lost
 }
 
 // Exposes the cell to a gas with this much oxygen, and converts its output.

@@ -130,3 +130,14 @@ test "a check that's gentler than a failed pot measures nothing and changes noth
   expect Model.measure.calls.size == 3 and Model.withdraw_calibration.calls.size == 1
   expect cell.standing() == :flagged(1600)
 }
+
+test "restoring writes the last pass to the model, and measures nothing" {
+  var cell = new_cell()
+  :passed(passed) = cell.calibrate(1013, 5, 1600).verdict else panic("a new cell passes")
+  expect cell.calibrate(1013, 5, 16_000) fails PotRefusal.too_high(_)
+  measured = Model.measure.calls.size
+
+  expect cell.restore(valid_days) == passed
+  expect cell.standing() == :calibrated(passed)
+  expect Model.measure.calls.size == measured
+}

@@ -12,17 +12,18 @@ import ./steps
 import ./units { Ambient, Days }
 
 // Nothing goes around a Cell's claims to reach the model's standing, its output or its age.
-claim never uses Model.write_calibration except [Cell.calibrate]
+claim never uses Model.write_calibration except [Cell.calibrate, Cell.restore]
 claim never uses Model.withdraw_calibration except [Cell.calibrate]
 claim never uses Model.flag except [Cell.calibrate]
 claim never uses Model.standing except [Cell.standing]
 claim never uses Model.measure except [Cell.calibrate, Cell.read]
 claim never uses Model.age except [Cell.age]
 
-// Nor does anything make, check or read a cell except by the step for that.
+// Nor does anything make, check, restore or read a cell except by the step for that.
 claim never uses Model.new except [Cell.new]
 claim never uses Cell.new except [Bench.add]
 claim never uses Cell.calibrate except [Bench.calibrate]
+claim never uses Cell.restore except [Bench.restore]
 claim never uses Cell.read except [Bench.read]
 
 // Calibrates and reads modeled oxygen cells, by one step on each line of FILE or standard input.

@@ -10,6 +10,7 @@ pub type Name = Text
 pub type Step =
   | cell(name: Name, NewCell)                  // put a new cell on the bench
   | calibrate(name: Name, CheckOptions)        // expose it to air, and then to pure oxygen
+  | restore(name: Name)                        // put back the calibration from its last pass
   | read(name: Name, millibar: Millibar)       // read it in a gas that has this much oxygen
   | age(name: Name, days: Days)                // let time pass for it
   | limit(name: Name, millivolts: Millivolts)  // set the most that it can give now
