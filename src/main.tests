@@ -1079,6 +1079,8 @@ test "any step between two waits gives the plain version's answers" with scenari
     [(:a, :calibrate_in(:too_high))],
     [(:a, :limit(:worn)), (:a, :calibrate)],
     [(:a, :limit(:dead)), (:a, :calibrate)],
+    [(:a, :restore)],
+    [(:a, :limit(:dead)), (:a, :calibrate), (:a, :limit(:sound)), (:a, :restore)],
   )
 
   var session: List<(Name, Action)> = [(:a, :add(:strong, :usual)), (:b, :add(:strong, :usual))]
@@ -1088,6 +1090,31 @@ test "any step between two waits gives the plain version's answers" with scenari
       session.extend(between)
       session.extend([(:a, :age(later)), (:a, :status), (:b, :status)])
       session.extend([(:a, :read(:oxygen)), (:a, :read(:nitrogen))])
+    }
+  }
+
+  expect_plain_answers(settings, session)
+}
+
+// Each round starts with a pass in the highest pot, which clears any flag and is the older pass
+// that mustn't come back.
+test "restoring after any two checks gives the plain version's answers" with scenarios {
+  settings = each(Settings.usual, Settings.same_day, Settings.mountain)
+  wait = each(Wait.no_time, Wait.month)
+  checks: List<List<(Name, Action)>> = Limit.all.flat_map(
+    limit => [Action.calibrate, :calibrate_in(:deep), :calibrate_in(:too_high)].map(check => [
+      (Name.a, Action.limit(limit)),
+      (:a, check),
+    ])
+  )
+  var session: List<(Name, Action)> = [(:a, :add(:typical, each(Rating.usual, Rating.any_output)))]
+  for first in checks {
+    for second in checks {
+      session.extend([(:a, :limit(:sound)), (:a, :calibrate_in(:highest))])
+      session.extend(first)
+      session.push((:a, :age(wait)))
+      session.extend(second)
+      session.extend([(:a, :restore), (:a, :status), (:a, :read(:pot_marked))])
     }
   }
 

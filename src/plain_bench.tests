@@ -77,6 +77,7 @@ pub type Action =
   | add(Strength, Rating)
   | calibrate
   | calibrate_in(Pot)
+  | restore
   | read(Gas)
   | age(Wait)
   | limit(Limit)
@@ -90,6 +91,7 @@ pub fn Action.line(self, name: Name) -> Text {
         + " --wear {mv(strength.wear)} --rated-min {mv(rating.low)} --rated-max {mv(rating.high)}"
     :calibrate => "calibrate {name}"
     :calibrate_in(pot) => "calibrate {name} --pot {pot.millibar}"
+    :restore => "restore {name}"
     :read(gas) => "read {name} {gas.millibar}"
     :age(wait) => "age {name} {wait.days}"
     :limit(limit) => "limit {name} {mv(limit.microvolts)}"
@@ -113,6 +115,8 @@ type PlainCell {
   richest: (Int, Int) = (0, 0),     // That calibration's richest gas, and its output there.
   failed_pots: List<Int> = [],      // All since it last passed.
   passed_on_day: Int = 0,
+  // Every calibration and richest gas that it has had.
+  passes: List<((Int, Int), (Int, Int))> = [],
 }
 
 // An answer that makes the run exit with 1.
@@ -178,7 +182,27 @@ fn PlainCell.calibrate(edit self, settings: Settings, pot: Int?) -> Text {
   @failed_pots = []
   @calibration = (air, oxygen)
   @passed_on_day = @days
+  @passes.push(((air, oxygen), @richest))
   "calibrated: {outputs}"
+}
+
+fn PlainCell.restore(edit self, settings: Settings) -> Text {
+  if @passes.is_empty() or @calibration is not none {
+    fail Refusal { answer: "restore refused: nothing to restore" }
+  }
+
+  if @days > @last_good_day(settings) {
+    fail Refusal { answer: "restore refused: calibration expired" }
+  }
+
+  if @is_flagged {
+    fail Refusal { answer: "restore refused: flagged as current-limited" }
+  }
+
+  (outputs, richest) = @passes[@passes.size - 1]
+  @calibration = outputs
+  @richest = richest
+  "restored: {@standing(settings)}"
 }
 
 fn PlainCell.read(self, settings: Settings, gas: Int) -> Text {
@@ -225,6 +249,7 @@ fn PlainCell.take_step(edit self, settings: Settings, action: Action) -> Text? {
   match action {
     :calibrate => return @calibrate(settings, none)
     :calibrate_in(pot) => return @calibrate(settings, pot.millibar)
+    :restore => return @restore(settings)
     :read(gas) => return @read(settings, gas.millibar)
     :status => return @status(settings)
     :limit(limit) => @limit = limit.microvolts
