@@ -51,11 +51,24 @@ pub fn Bench.new(ambient: Ambient, margin: Margin, valid_days: Days) -> Bench {
 }
 
 pub fn Bench.run(edit self, step: Step) -> Ending fails Mistake {
-  // A cell's standing changes only by a step that calibrates that cell, and starts uncalibrated.
+  // A cell's standing changes only by a step that calibrates or restores that cell, and starts
+  // uncalibrated.
   claim every name, now in @cells {
     match (old @cells).get(name) {
-      some(was) => now.written == was.written or (step is :calibrate(named, _) and named == name)
+      some(was) => now.written == was.written
+        or (step is :calibrate(named, _) and named == name)
+        or (step is :restore(named) and named == name and was.written is :uncalibrated)
       none => now.written is :uncalibrated and step is :cell(named, _) and named == name
+    }
+  }
+
+  // Its last pass is whatever its latest `calibrate` step to leave it calibrated gave it, so a new
+  // cell has none. That's the only calibration that it can hold.
+  claim every name, now in @cells {
+    now.last_pass == match step {
+      :calibrate(named, _) if succeeds and named == name and now.written is :calibrated(held) =>
+        some(held)
+      else => (old @cells).get(name)?.last_pass
     }
   }
 
@@ -78,6 +91,7 @@ pub fn Bench.run(edit self, step: Step) -> Ending fails Mistake {
     Bench.calibrate(name: name, pot: options.pot) called
   }
 
+  claim if step is :restore(name) { Bench.restore(name: name) called }
   claim if step is :read(name, gas) {
     Bench.read(name: name, gas: gas) called and Bench.read.calls.size == 1
   }
@@ -176,6 +190,23 @@ fn Bench.calibrate(edit self, name: Str, pot: Pot?) -> Ending {
 }
 
 fn Bench.restore(edit self, name: Str) -> Ending {
+  // It restores the cell that was named exactly when that has lost a calibration which is still
+  // good, and isn't flagged.
+  claim succeeds == (old @cells).has(name)
+  claim (succeeds and result is :done)
+    == ((old @cells).get(name) is some(was)
+      and was.written is :uncalibrated
+      and was.last_pass is not none
+      and was.days_since_pass <= @valid_days)
+  claim if succeeds and result is :done {
+    (old @cells)[name].last_pass is some(lost) and @cells[name].written == :calibrated(lost)
+  }
+
+  // Otherwise no cell changes.
+  claim if fails or result is :refused {
+    every other, was in old @cells { @cells.get(other) is some(now) and identical(now, was) }
+  }
+
   edit found = @cells.get(name) else fail Mistake.unknown(name)
   restored = found.restore(@valid_days) catch e {
     reason = match e {

@@ -14,13 +14,16 @@ pub type Cell {
   pub readonly last_pass: Calibration? = none,     // This is kept when the model's is withdrawn.
   pub readonly days_since_pass: Int = 0,           // This only matters once it has passed.
 }
-  // No cell holds a calibration that came from an output out of range, or from one that's flat.
-  claim if @written is :calibrated(held) {
+  // The only calibration that a cell ever holds is the one from its last pass.
+  claim if @written is :calibrated(held) { @last_pass == held }
+
+  // No cell has a calibration that came from an output out of range, or from one that's flat.
+  claim if @last_pass is some(held) {
     is_rated(@rated, held.air) and is_rated(@rated, held.oxygen) and held.oxygen > 2 * held.air
   }
 
   // The same range holds in the pot, which is always the richest gas of a calibration that has one.
-  claim if @written is :calibrated(held) and held.pot is some(pot) {
+  claim if @last_pass is some(held) and held.pot is some(pot) {
     is_rated(@rated, pot.output) and pot.pressure > held.ambient
   }
 
@@ -28,8 +31,15 @@ pub type Cell {
   // calibration from a pot at least as high.
   claim every method { keeps_failed_pot(old @written, @written) }
 
-  // Only a calibration changes a cell's standing, and nothing changes its rated range.
-  claim every method except [calibrate] { @written == old @written }
+  // Only a check changes a cell's flag or its last pass, or takes any days off its count.
+  claim every method except [calibrate] {
+    (if old @written is :flagged(_) { @written == old @written })
+      and @last_pass == old @last_pass
+      and @days_since_pass >= old @days_since_pass
+  }
+
+  // Only checking or restoring it changes its standing, and nothing changes its rated range.
+  claim every method except [calibrate, restore] { @written == old @written }
   claim every method { @rated == old @rated }
 
 pub data Outcome { check: Check, verdict: Verdict }
@@ -49,7 +59,7 @@ pub type PotRefusal =
 pub type RestoreRefusal = nothing_lost | expired | flagged
 
 pub fn Cell.new(traits: Traits, rated: RatedRange) -> Cell {
-  claim result.written is :uncalibrated and result.rated == rated
+  claim result.written is :uncalibrated and result.last_pass is none and result.rated == rated
 
   Cell { sensor: Sensor.new(traits), rated }
 }
@@ -183,6 +193,10 @@ pub fn Cell.calibrate(edit self, ambient: Ambient, margin: Margin, pot: Pot? = n
       and not is_short_in_pot(held, margin)
   }
 
+  // Every pass replaces the last one, and no other check does.
+  claim @last_pass
+    == if succeeds and result.verdict is :passed(_) { some(result.check) } else { old @last_pass }
+
   // Only passing restarts its count of days.
   claim @days_since_pass == if @written is :calibrated(_) { 0 } else { old @days_since_pass }
 
@@ -244,6 +258,28 @@ pub fn Cell.calibrate(edit self, ambient: Ambient, margin: Margin, pot: Pot? = n
 
 // Writes the calibration from the cell's last pass back to the model, and returns it.
 pub fn Cell.restore(edit self, valid_days: Days) -> Calibration fails RestoreRefusal {
+  // It's refused for the first of these reasons that applies, and for no other.
+  spec has_lost = (old @last_pass) is not none and (old @written) is not :calibrated(_)
+  claim (fails RestoreRefusal.nothing_lost) == not has_lost
+  claim (fails RestoreRefusal.expired) == (has_lost and @days_since_pass > valid_days)
+  claim (fails RestoreRefusal.flagged)
+    == (has_lost and @days_since_pass <= valid_days and old @written is :flagged(_))
+
+  // The cell and the model both get the whole of the last pass.
+  claim if succeeds {
+    old @last_pass == result
+      and @written == :calibrated(result)
+      and Model.write_calibration(calibration: result) returned _
+  }
+
+  // That's all that it asks of the model, and a refusal changes nothing.
+  claim never uses Model except [Model.write_calibration]
+  claim Model.write_calibration.calls.size == if succeeds { 1 } else { 0 }
+  claim if fails { identical(self, old self) }
+
+  // The days go on counting from the pass.
+  claim @days_since_pass == old @days_since_pass
+
   lost = @last_pass else fail RestoreRefusal.nothing_lost
   if @written is :calibrated(_) { fail RestoreRefusal.nothing_lost }
   if @days_since_pass > valid_days { fail RestoreRefusal.expired }
