@@ -58,3 +58,18 @@ A: at least 99999 mbar (944.657 mV), unchecked above 100000 mbar
 A: CURRENT-LIMITED: air 197.431 mV, oxygen 897.420 mV, expected 944.645 mV, pot 897.420 mV at 100000 mbar, expected 944.655 mV
 A: 0 days old, drift 0%, limit 897.420 mV, flagged as current-limited at 100000 mbar
 END
+
+# Each of 20,000 cells passes, has a check refused and is restored. Every other one is flagged first.
+awk 'BEGIN {
+  for (i = 0; i < 20000; i++) {
+    print "cell c" i "\ncalibrate c" i " --pot 1600"
+    if (i % 2) print "limit c" i " 40\ncalibrate c" i "\nlimit c" i " 150"
+    print "calibrate c" i " --pot 16000\nrestore c" i "\nread c" i " 1300"
+  }
+}' > steps
+code=0
+"$PROGRAM" steps > out || code=$?
+[ "$code" = 1 ]
+[ "$(grep -c '[02468]: 1299 mbar (64.472 mV)$' out)" = 10000 ]
+[ "$(grep -c '[13579]: restore refused: flagged as current-limited$' out)" = 10000 ]
+[ "$(grep -c '[13579]: reading rejected: flagged as current-limited$' out)" = 10000 ]
