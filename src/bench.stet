@@ -28,7 +28,7 @@ pub type Bench {
     }
   }
 
-// A step is `refused` if it shows a fault in the cell, or asks for a reading that can't be given.
+// A step is `refused` if it shows a fault in the cell, or asks for something that can't be given.
 pub type Ending = done | refused
 
 pub type Mistake = unknown(Text) | taken(Text) | pot_not_above(Ambient)
@@ -202,7 +202,8 @@ fn Bench.restore(edit self, name: Str) -> Ending {
     (old @cells)[name].last_pass is some(lost) and @cells[name].written == :calibrated(lost)
   }
 
-  // Otherwise no cell changes.
+  // It asks nothing else of the model, and no cell changes unless it works.
+  claim never uses Model except [Cell.restore]
   claim if fails or result is :refused {
     every other, was in old @cells { @cells.get(other) is some(now) and identical(now, was) }
   }
