@@ -769,6 +769,160 @@ test "a flagged cell that has never passed, or passed too long ago, is refused f
   })
 }
 
+test "a cell whose check was refused for its output in air isn't restored" with scenarios {
+  input = """
+    cell A --air 9.01 --rated-min 9
+    calibrate A
+    age A 20
+    limit A 30
+    calibrate A
+    restore A
+    read A 1300
+    status A
+    """
+  stdout = """
+    A: calibrated: air 9.010 mV, oxygen 43.110 mV, expected 43.110 mV
+    A: calibration refused: 8.991 mV is outside the rated 9.000 to 130.000 mV
+    A: restore refused: bad output since its last pass
+    A: reading rejected: not calibrated
+    A: 20 days old, drift 0.2%, limit 30.000 mV, not calibrated
+
+    """
+  with_tool(() => {
+    expect run_command("", input: input) == CommandResult { exit_code: 1, stdout }
+  })
+}
+
+test "no output in air bars restore until a fresh pass, whatever is refused in between"
+    with scenarios {
+  input = """
+    cell A --rated-min 0
+    calibrate A
+    calibrate A --pot 16000
+    limit A 0
+    calibrate A
+    restore A
+    limit A 150
+    calibrate A --pot 16000
+    restore A
+    read A 700
+    calibrate A
+    calibrate A --pot 16000
+    restore A
+    read A 700
+    """
+  stdout = """
+    A: {sound}
+    A: calibration refused: the pot would give 793.512 mV, above the rated 130.000 mV
+    A: calibration refused: no output in air
+    A: restore refused: bad output since its last pass
+    A: calibration refused: the pot would give 793.512 mV, above the rated 130.000 mV
+    A: restore refused: bad output since its last pass
+    A: reading rejected: not calibrated
+    A: {sound}
+    A: calibration refused: the pot would give 793.512 mV, above the rated 130.000 mV
+    A: restored: calibrated at 10.500 mV in air and 50.239 mV in oxygen
+    A: 699 mbar (34.716 mV)
+
+    """
+  with_tool(() => {
+    expect run_command("", input: input) == CommandResult { exit_code: 1, stdout }
+  })
+}
+
+test "a bad output in the pot bars restore, and one in a reading doesn't" with scenarios {
+  input = """
+    cell A --rated-max 79.343
+    cell B
+    calibrate A
+    calibrate B
+    calibrate A --pot 1600
+    read B 5000
+    calibrate B --pot 16000
+    restore A
+    restore B
+    """
+  stdout = """
+    A: calibrated: air 7.255 mV, oxygen 34.716 mV, expected 34.712 mV
+    B: calibrated: air 7.255 mV, oxygen 34.716 mV, expected 34.712 mV
+    A: calibration refused: 79.351 mV is outside the rated 1.000 to 79.343 mV
+    B: reading rejected: 150.000 mV is outside the rated 1.000 to 130.000 mV
+    B: calibration refused: the pot would give 793.438 mV, above the rated 130.000 mV
+    A: restore refused: bad output since its last pass
+    B: restored: calibrated at 7.255 mV in air and 34.716 mV in oxygen
+
+    """
+  with_tool(() => {
+    expect run_command("--ambient 700", input: input) == CommandResult { exit_code: 1, stdout }
+  })
+}
+
+test "a bad output is the reason for refusing restore only if there's no other" with scenarios {
+  input = """
+    cell A --limit 0.5
+    calibrate A
+    restore A
+    limit A 150
+    calibrate A
+    limit A 0.5
+    calibrate A
+    limit A 40
+    calibrate A
+    restore A
+    limit A 150
+    calibrate A
+    limit A 0.5
+    calibrate A
+    age A 31
+    restore A
+    """
+  stdout = """
+    A: calibration refused: 0.500 mV is outside the rated 1.000 to 130.000 mV
+    A: restore refused: nothing to restore
+    A: {sound}
+    A: calibration refused: 0.500 mV is outside the rated 1.000 to 130.000 mV
+    A: CURRENT-LIMITED: air 10.500 mV, oxygen 40.000 mV, expected 50.239 mV
+    A: restore refused: flagged as current-limited
+    A: {sound}
+    A: calibration refused: 0.500 mV is outside the rated 1.000 to 130.000 mV
+    A: restore refused: calibration expired
+
+    """
+  with_tool(() => {
+    expect run_command("", input: input) == CommandResult { exit_code: 1, stdout }
+  })
+}
+
+test "curing a cell that gave a bad output doesn't let it be restored" with scenarios {
+  input = """
+    cell A
+    calibrate A --pot 1600
+    limit A 0.5
+    calibrate A
+    limit A 120
+    restore A
+    restore A
+    calibrate A --pot 16000
+    restore A
+    read A 1300
+    status A
+    """
+  stdout = """
+    A: calibrated: air 8.810 mV, oxygen 42.155 mV, expected 42.153 mV, pot 79.351 mV at 1600 mbar, expected 79.347 mV
+    A: calibration refused: 0.500 mV is outside the rated 1.000 to 130.000 mV
+    A: restore refused: bad output since its last pass
+    A: restore refused: bad output since its last pass
+    A: calibration refused: the pot would give 793.470 mV, above the rated 130.000 mV
+    A: restore refused: bad output since its last pass
+    A: reading rejected: not calibrated
+    A: 0 days old, drift 0%, limit 120.000 mV, not calibrated
+
+    """
+  with_tool(() => {
+    expect run_command("--ambient 850", input: input) == CommandResult { exit_code: 1, stdout }
+  })
+}
+
 test "a refused restore is enough to exit with 1" with scenarios {
   with_tool(() => {
     expect run_command("", input: "cell A\nrestore A\n")
