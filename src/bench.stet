@@ -85,6 +85,20 @@ pub fn Bench.run(edit self, step: Step) -> Ending fails Mistake {
   // No reading comes from a cell that has aged more than the valid days since it last passed.
   claim every Cell.read(asked, _, _) returned _ { asked.days_since_pass <= @valid_days }
 
+  // A bad output in a check counts against the cell that was named, until that cell passes. No
+  // other step records one or forgets it.
+  claim every name, now in @cells {
+    now.gave_bad_output == match step {
+      :calibrate(named, _) if succeeds and named == name => Model.measure failed
+        or Model.measure(oxygen: @ambient * 209) returned 0
+        or ((old @cells)[name].gave_bad_output and now.written is not :calibrated(_))
+      else => (old @cells).get(name) is some(was) and was.gave_bad_output
+    }
+  }
+
+  // No reading comes from such a cell.
+  claim every Cell.read(asked, _, _) returned _ { not asked.gave_bad_output }
+
   // These steps are carried out as they were written.
   claim if step is :cell(name, options) { Bench.add(name: name, options: options) called }
   claim if step is :calibrate(name, options) {

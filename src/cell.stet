@@ -13,7 +13,11 @@ pub type Cell {
   pub readonly written: Standing = :uncalibrated,  // What the model should hold, to check it by.
   pub readonly last_pass: Calibration? = none,     // This is kept when the model's is withdrawn.
   pub readonly days_since_pass: Int = 0,           // This only matters once it has passed.
+  pub readonly gave_bad_output: Bool = false,      // In a check, since it last passed.
 }
+  // A cell whose check was refused for its output holds no calibration until it passes again.
+  claim if @gave_bad_output { @written is not :calibrated(_) }
+
   // The only calibration that a cell ever holds is the one from its last pass.
   claim if @written is :calibrated(held) { @last_pass == held }
 
@@ -31,10 +35,12 @@ pub type Cell {
   // calibration from a pot at least as high.
   claim every method { keeps_failed_pot(old @written, @written) }
 
-  // Only a check changes a cell's flag or its last pass, or takes any days off its count.
+  // Only a check changes a cell's flag, its last pass or its record of a bad output, or takes any
+  // days off its count.
   claim every method except [calibrate] {
     (if old @written is :flagged(_) { @written == old @written })
       and @last_pass == old @last_pass
+      and @gave_bad_output == old @gave_bad_output
       and @days_since_pass >= old @days_since_pass
   }
 
@@ -60,6 +66,7 @@ pub type RestoreRefusal = nothing_lost | expired | flagged
 
 pub fn Cell.new(traits: Traits, rated: RatedRange) -> Cell {
   claim result.written is :uncalibrated and result.last_pass is none and result.rated == rated
+  claim not result.gave_bad_output
 
   Cell { sensor: Sensor.new(traits), rated }
 }
@@ -197,6 +204,13 @@ pub fn Cell.calibrate(edit self, ambient: Ambient, margin: Margin, pot: Pot? = n
   claim @last_pass
     == if succeeds and result.verdict is :passed(_) { some(result.check) } else { old @last_pass }
 
+  // An output is bad if it's out of range in any gas, or there's none in air. Only a pass makes up
+  // for one.
+  claim @gave_bad_output
+    == (Model.measure failed
+      or Model.measure(oxygen: ambient * 209) returned 0
+      or (old @gave_bad_output and not (succeeds and result.verdict is :passed(_))))
+
   // Only passing restarts its count of days.
   claim @days_since_pass == if @written is :calibrated(_) { 0 } else { old @days_since_pass }
 
@@ -226,6 +240,34 @@ pub fn Cell.calibrate(edit self, ambient: Ambient, margin: Margin, pot: Pot? = n
   @sensor.withdraw_calibration()
   if @written is :calibrated(_) { @written = :uncalibrated }
 
+  check = @expose(ambient, margin, pot) catch OutOfRange(failure) {
+    @gave_bad_output = true
+    fail failure
+  }
+
+  verdict = check.judge(margin)
+  match verdict {
+    :passed(passed) => {
+      @sensor.write_calibration(passed)
+      @written = :calibrated(passed)
+      @last_pass = passed
+      @days_since_pass = 0
+      @gave_bad_output = false
+    }
+    :current_limited => {
+      // A pot that the cell went into is at least as high as any that it had failed.
+      highest_failed: Pot? = check.pot?.pressure else failed_pot
+      @sensor.flag(highest_failed)
+      @written = :flagged(highest_failed)
+    }
+    :no_output => @gave_bad_output = true
+  }
+
+  Outcome { check, verdict }
+}
+
+// Measures the cell in each gas of a check. It goes into the pot only if it has passed so far.
+fn Cell.expose(self, ambient: Ambient, margin: Margin, pot: Pot?) -> Check {
   air = @sensor.measure(ambient * air_oxygen_per_mille, @rated)
   oxygen = @sensor.measure(ambient * 1000, @rated)
   var check = Check { air, oxygen, ambient }
@@ -236,24 +278,7 @@ pub fn Cell.calibrate(edit self, ambient: Ambient, margin: Margin, pot: Pot? = n
     check.pot = Exposure { pressure, output: @sensor.measure(pressure * 1000, @rated) }
   }
 
-  verdict = check.judge(margin)
-  match verdict {
-    :passed(passed) => {
-      @sensor.write_calibration(passed)
-      @written = :calibrated(passed)
-      @last_pass = passed
-      @days_since_pass = 0
-    }
-    :current_limited => {
-      // A pot that the cell went into is at least as high as any that it had failed.
-      highest_failed: Pot? = check.pot?.pressure else failed_pot
-      @sensor.flag(highest_failed)
-      @written = :flagged(highest_failed)
-    }
-    :no_output => {}
-  }
-
-  Outcome { check, verdict }
+  check
 }
 
 // Writes the calibration from the cell's last pass back to the model, and returns it.

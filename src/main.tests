@@ -1234,6 +1234,7 @@ test "any step between two waits gives the plain version's answers" with scenari
     [(:a, :limit(:worn)), (:a, :calibrate)],
     [(:a, :limit(:dead)), (:a, :calibrate)],
     [(:a, :restore)],
+    [(:a, :calibrate_in(:too_high)), (:a, :restore)],
     [(:a, :limit(:dead)), (:a, :calibrate), (:a, :limit(:sound)), (:a, :restore)],
   )
 

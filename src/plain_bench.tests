@@ -114,6 +114,7 @@ type PlainCell {
   calibration: (Int, Int)? = none,  // Its outputs in air and in oxygen.
   richest: (Int, Int) = (0, 0),     // That calibration's richest gas, and its output there.
   failed_pots: List<Int> = [],      // All since it last passed.
+  refusals: List<Text> = [],        // The answer to each check since then.
   passed_on_day: Int = 0,
   // Every calibration and richest gas that it has had.
   passes: List<((Int, Int), (Int, Int))> = [],
@@ -180,10 +181,18 @@ fn PlainCell.calibrate(edit self, settings: Settings, pot: Int?) -> Text {
 
   @is_flagged = false
   @failed_pots = []
+  @refusals = []
   @calibration = (air, oxygen)
   @passed_on_day = @days
   @passes.push(((air, oxygen), @richest))
   "calibrated: {outputs}"
+}
+
+fn PlainCell.check(edit self, settings: Settings, pot: Int?) -> Text {
+  @calibrate(settings, pot) catch refusal {
+    @refusals.push(refusal.answer)
+    fail refusal
+  }
 }
 
 fn PlainCell.restore(edit self, settings: Settings) -> Text {
@@ -197,6 +206,10 @@ fn PlainCell.restore(edit self, settings: Settings) -> Text {
 
   if @is_flagged {
     fail Refusal { answer: "restore refused: flagged as current-limited" }
+  }
+
+  if @refusals.any(answer => answer.contains("is outside") or answer.contains("no output")) {
+    fail Refusal { answer: "restore refused: bad output since its last pass" }
   }
 
   (outputs, richest) = @passes[@passes.size - 1]
@@ -247,8 +260,8 @@ fn PlainCell.status(self, settings: Settings) -> Text {
 // Returns none for a step that has no answer.
 fn PlainCell.take_step(edit self, settings: Settings, action: Action) -> Text? {
   match action {
-    :calibrate => return @calibrate(settings, none)
-    :calibrate_in(pot) => return @calibrate(settings, pot.millibar)
+    :calibrate => return @check(settings, none)
+    :calibrate_in(pot) => return @check(settings, pot.millibar)
     :restore => return @restore(settings)
     :read(gas) => return @read(settings, gas.millibar)
     :status => return @status(settings)
