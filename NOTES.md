@@ -1,19 +1,17 @@
 # Notes
 
-## Open questions
-- Should `restore` ever bring back the calibration of a flagged cell? Its ticket says "however many checks haven't passed since", which takes in a check that found the cell current-limited. But rule 2 and SPEC.md allow no reading from such a cell until it passes a fresh calibration, and the ticket doesn't name that rule. So the rule is kept, and the answer is `A: restore refused: flagged as current-limited`.
-
 ## Rules that must always hold
-1. A cell is flagged exactly when its output in pure oxygen, at ambient pressure or in the pot, is more than the margin below the line from air. It never passes with such an output.
+1. A check that's refused flags nothing. Any other flags the cell exactly when its output in pure oxygen, at ambient pressure or in the pot, is more than the margin below the line from air. No cell passes with such an output.
 2. I get no reading from a flagged cell until it passes a fresh calibration. If it has failed in the pot, that takes a pot at least as high as any that it has failed since its last pass.
 3. I get no reading from a cell before its calibration has been written to the model.
 4. Marked or not, a reading never shows more oxygen than the gas has. It's in whole millibar, rounded down.
 5. An output outside the cell's rated range never becomes a reading or a calibration, whether it's from the pot or not.
 6. A reading is marked exactly when its output is at least 90% of that in the richest gas of the calibration that it was converted by. That's the pot, if it had one.
 7. I get no reading from a cell that has aged more than the valid days since it last passed.
-8. No passing of time clears a flag, and nor does `restore`.
+8. No passing of time clears a flag, and `restore` never brings back a flagged cell's calibration.
 9. A restored calibration is exactly the one from that cell's last pass, and never an older one.
 10. Restoring never adds a day to a calibration's life.
+11. After a check is refused for a bad output, I get no reading from the cell until it passes again. An output is bad if it's out of range, in air, oxygen or the pot, or if there's none in air.
 
 ## Other rules
 - A cell lasts for one run, and so does its flag. A new run has no calibration, so it reports nothing until the cell passes again.
@@ -23,8 +21,6 @@
 - The check makes no allowance for outputs being cut to whole microvolts, which errs toward flagging. So `--margin 0` flags nearly every new, sound cell, such as the default one, whose 50.239 mV is a fraction of a microvolt under the line. A margin of 0.01 passes it.
 - A reading allows for the part of a microvolt that was cut from the output in air. So a sound cell usually reads 1 mbar under the gas, even just after its calibration.
 - A calibration that's refused, for an output out of range, none in air or a pot that would take the cell above its rated maximum, withdraws the last calibration, even one that has expired. It neither sets nor clears a flag, and leaves a flag's pressure as it was.
-- `restore` takes back any of those refusals, even one that came from a fault in the cell, since it measures nothing.
-- A flag is the reason given for refusing `restore` only if there's no other. So a flagged cell that has never passed has `nothing to restore`, and one whose last pass is too old gets `calibration expired`.
 - A flag's pressure rises only when the cell fails in the pot itself. One that's given a higher `--pot`, but fails at ambient pressure, never went in.
 - A reading that's out of range leaves the calibration as it was.
 - Only a calibration flags a cell. One that has drifted or worn since it passed goes on giving readings, which are low, until its calibration expires.

@@ -205,12 +205,13 @@ fn Bench.calibrate(edit self, name: Str, pot: Pot?) -> Ending {
 
 fn Bench.restore(edit self, name: Str) -> Ending {
   // It restores the cell that was named exactly when that has lost a calibration which is still
-  // good, and isn't flagged.
+  // good, and has neither been flagged nor given a bad output since.
   claim succeeds == (old @cells).has(name)
   claim (succeeds and result is :done)
     == ((old @cells).get(name) is some(was)
       and was.written is :uncalibrated
       and was.last_pass is not none
+      and not was.gave_bad_output
       and was.days_since_pass <= @valid_days)
   claim if succeeds and result is :done {
     (old @cells)[name].last_pass is some(lost) and @cells[name].written == :calibrated(lost)
@@ -228,6 +229,7 @@ fn Bench.restore(edit self, name: Str) -> Ending {
       :nothing_lost => "nothing to restore"
       :expired => "calibration expired"
       :flagged => "flagged as current-limited"
+      :bad_output => "bad output since its last pass"
     }
 
     return refuse(name, "restore refused: {reason}")

@@ -62,7 +62,7 @@ pub type PotRefusal =
   | too_low(needed: Pot)              // The cell has failed in a higher pot than this check has.
   | too_high(expected: Extrapolated)  // Its line would be above the rated maximum there.
 
-pub type RestoreRefusal = nothing_lost | expired | flagged
+pub type RestoreRefusal = nothing_lost | expired | flagged | bad_output
 
 pub fn Cell.new(traits: Traits, rated: RatedRange) -> Cell {
   claim result.written is :uncalibrated and result.last_pass is none and result.rated == rated
@@ -289,6 +289,11 @@ pub fn Cell.restore(edit self, valid_days: Days) -> Calibration fails RestoreRef
   claim (fails RestoreRefusal.expired) == (has_lost and @days_since_pass > valid_days)
   claim (fails RestoreRefusal.flagged)
     == (has_lost and @days_since_pass <= valid_days and old @written is :flagged(_))
+  claim (fails RestoreRefusal.bad_output)
+    == (has_lost
+      and @days_since_pass <= valid_days
+      and old @written is :uncalibrated
+      and @gave_bad_output)
 
   // The cell and the model both get the whole of the last pass.
   claim if succeeds {
@@ -311,6 +316,7 @@ pub fn Cell.restore(edit self, valid_days: Days) -> Calibration fails RestoreRef
 
   // Writing a calibration would clear the flag, which only a fresh pass may do.
   if @written is :flagged(_) { fail RestoreRefusal.flagged }
+  if @gave_bad_output { fail RestoreRefusal.bad_output }
 
   @sensor.write_calibration(lost)
   @written = :calibrated(lost)

@@ -653,8 +653,7 @@ test "a calibration can be lost and restored again, and the cell's limit stays a
   input = """
     cell A
     calibrate A --pot 1600
-    limit A 0.5
-    calibrate A
+    calibrate A --pot 16000
     limit A 120
     restore A
     restore A
@@ -665,7 +664,7 @@ test "a calibration can be lost and restored again, and the cell's limit stays a
     """
   stdout = """
     A: calibrated: air 8.810 mV, oxygen 42.155 mV, expected 42.153 mV, pot 79.351 mV at 1600 mbar, expected 79.347 mV
-    A: calibration refused: 0.500 mV is outside the rated 1.000 to 130.000 mV
+    A: calibration refused: the pot would give 793.470 mV, above the rated 130.000 mV
     A: restored: calibrated at 8.810 mV in air and 42.155 mV in oxygen, checked to 1600 mbar
     A: restore refused: nothing to restore
     A: calibration refused: the pot would give 793.470 mV, above the rated 130.000 mV
