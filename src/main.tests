@@ -140,6 +140,39 @@ test "a sound cell is marked too, with the pressure of its calibration" with sce
   })
 }
 
+// README.md gives this cell, and both ways to avoid its low reading.
+test "a weak cell wears past the mark at the defaults, but not with fewer valid days or a pot"
+    with scenarios {
+  worn = "cell A --air 9\nage A 902\n"
+  passed = "A: calibrated: air 8.188 mV, oxygen 37.250 mV, expected 39.177 mV\n"
+  with_tool(() => {
+    expect run_command("", input: "{worn}calibrate A\nage A 30\nread A 1600\n")
+      == CommandResult { stdout: "{passed}A: 866 mbar (33.500 mV)\n" }
+
+    input = "{worn}calibrate A\nage A 29\nread A 1600\nage A 1\nread A 1600\n"
+    expect run_command("--valid 29", input: input).stdout
+      == "{passed}A: at least 869 mbar (33.625 mV), unchecked above 1013 mbar\n"
+        + "A: reading rejected: calibration expired\n"
+
+    expect run_command("", input: "{worn}calibrate A --pot 1600\n").stdout
+      .contains("CURRENT-LIMITED")
+  })
+}
+
+test "at the default wear and days, only an output under 37.5 mV can wear past the mark"
+    with scenarios {
+  (limit, reading) = each<(Str, Str)>(
+    ("37.5", "at least 893 mbar (33.750 mV), unchecked above 1013 mbar"),
+    ("37.499", "893 mbar (33.749 mV)"),
+  )
+
+  input = "cell A --air 8 --limit {limit}\ncalibrate A\nage A 30\nread A 1600\n"
+  with_tool(() => {
+    result = run_command("", input: input)
+    expect result.exit_code == 0 and result.stdout.ends_with("\nA: {reading}\n")
+  })
+}
+
 test "an old calibration gives no reading, and a flag outlasts it" with scenarios {
   input = """
     cell A
