@@ -1,5 +1,5 @@
 // These tests run the real main, with the real C model, on a simulated machine.
-import server/scenarios { CommandResult, becomes_true, run_command, start_command }
+import server/scenarios { CommandResult, becomes_true, run_command, start_command, write_file }
 import ./plain_bench {
   Action, Gas, Limit, Name, Pot, Rating, Settings, Strength, Wait, run_plainly,
 }
@@ -1028,6 +1028,46 @@ test "a mistake is reported by its line, and changes nothing" with scenarios {
     """
   with_tool(() => {
     expect run_command("", input: input) == CommandResult { exit_code: 2, stdout, stderr }
+  })
+}
+
+test "a name that's in use ends a run of a FILE, but not of standard input" with scenarios {
+  input = "cell A\ncalibrate A\ncell A --limit 40\ncalibrate A\nread A 700\n"
+  stderr = "o2cell: line 3: there's already a cell named A\n"
+  with_tool(() => {
+    write_file("steps", input)
+    expect run_command("steps") == CommandResult { exit_code: 2, stdout: "A: {sound}\n", stderr }
+
+    stdout = "A: {sound}\nA: {sound}\nA: 699 mbar (34.716 mV)\n"
+    expect run_command("", input: input) == CommandResult { exit_code: 2, stdout, stderr }
+  })
+}
+
+test "a FILE goes on past flags and refusals, as far as its first mistake" with scenarios {
+  input = """
+    cell A
+    cell B --limit 40
+    calibrate B
+    read B 700
+    restore B
+    calibrate A
+    read A 700
+    age A 900d
+    read A 1600
+    """
+  stdout = """
+    B: CURRENT-LIMITED: air 10.500 mV, oxygen 40.000 mV, expected 50.239 mV
+    B: reading rejected: flagged as current-limited
+    B: restore refused: nothing to restore
+    A: {sound}
+    A: 699 mbar (34.716 mV)
+
+    """
+  with_tool(() => {
+    write_file("steps", input)
+    result = run_command("steps")
+    expect result.stdout == stdout
+    expect result.exit_code == 2 and result.stderr.starts_with("o2cell: line 8: ")
   })
 }
 
