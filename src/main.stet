@@ -71,6 +71,11 @@ fn report_mistake(line_number: Int, message: LogLine) -> u8 {
 
 // A mistake doesn't end the run, since that would lose every cell's calibration to a typing slip.
 fn run(options: Options) -> u8 {
+  // No step after a mistake in a FILE is carried out.
+  claim before Bench.run(_, _) {
+    options.file is none or (report_mistake never called and Bench.run never failed)
+  }
+
   var cells = Bench.new(options.ambient, options.margin, options.valid)
   var line_number = 0, exit_code = exit_done
   io.reader_or_stdin(options.file?.path()).each_line(line => {

@@ -1071,6 +1071,35 @@ test "a FILE goes on past flags and refusals, as far as its first mistake" with 
   })
 }
 
+// One of each kind of mistake, for a bench that has just the cell A.
+const mistakes: List<List<u8>> = [
+  [0xff],
+  "# a note\rage A 900",
+  "wait A 900",
+  "age A",
+  "age A 900d",
+  "cell B --rated-min 131",
+  "cell B\u{1b}",
+  "cell A",
+  "age B 900",
+  "calibrate A --pot 1013",
+]
+
+test "a FILE is answered as if it ended at its first mistake, of whatever kind" with scenarios {
+  // None of these is a mistake.
+  earlier = each("", "# a note", "help", "help cell", "restore A", "read A 5000")
+  mistake = each(mistakes)
+  start = concat(["cell A\n{earlier}\ncalibrate A\n", mistake, "\n"])
+  with_tool(() => {
+    expected = run_command("", input: start)
+    expect expected.exit_code == 2 and expected.stderr.starts_with("o2cell: line 4: ")
+    expect expected.stdout.ends_with("A: {sound}\n")
+
+    write_file("steps", concat([start, "read A 700\nhelp\nstatus C\n"]))
+    expect run_command("steps") == expected
+  })
+}
+
 // On a terminal, this name would show as "A: calibrated", and hide the rest of its line.
 test "a name that could hide a cell's flag is refused" with scenarios {
   name = "A:\u{1b}[Ccalibrated\u{1b}[8m"
@@ -1222,12 +1251,18 @@ test "a reader that goes away ends the tool with 141" with scenarios {
   })
 }
 
-fn expect_plain_answers(settings: Settings, session: [(Name, Action)]) {
+fn expect_plain_answers(settings: Settings, session: [(Name, Action)], is_file: Bool = false) {
   input = session.map(((name, action)) => action.line(name)).join("\n")
-  expected = run_plainly(settings, session)
+  expected = run_plainly(settings, session, is_file)
   options = "--ambient {settings.ambient} --margin {settings.margin} --valid {settings.valid_days}"
   with_tool(() => {
-    result = run_command(options, input: input)
+    if is_file { write_file("steps", input) }
+    result = if is_file {
+      run_command("{options} steps")
+    } else {
+      run_command(options, input: input)
+    }
+
     expect result.stdout == expected.stdout
     expect result.stderr == expected.stderr
     expect result.exit_code == expected.exit_code
@@ -1249,7 +1284,7 @@ test "any history of several cells gives the plain version's answers" (
 
   // Looking at both after each step shows one that has changed the wrong cell.
   for step in drawn { session.extend([step, (:a, :read(:oxygen)), (:b, :status)]) }
-  expect_plain_answers(settings, session)
+  expect_plain_answers(settings, session, is_file: each(false, true))
 }
 
 // A drawn history seldom has three checks of one cell, with the right change before each.

@@ -283,9 +283,10 @@ fn Transcript.add_mistake(edit self, index: Int, message: Str) {
   @exit_code = 2
 }
 
-pub fn run_plainly(settings: Settings, steps: [(Name, Action)]) -> Transcript {
+pub fn run_plainly(settings: Settings, steps: [(Name, Action)], is_file: Bool) -> Transcript {
   var cells = Map<Name, PlainCell>(), transcript = Transcript {}
   for index, (name, action) in steps {
+    if is_file and not transcript.stderr.is_empty() { break }
     if action is :add(strength, rating) {
       if cells.has(name) {
         transcript.add_mistake(index, "there's already a cell named {name}")
