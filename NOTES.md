@@ -12,6 +12,7 @@
 9. A restored calibration is exactly the one from that cell's last pass, and never an older one.
 10. Restoring never adds a day to a calibration's life.
 11. After a check is refused for a bad output, I get no reading from the cell until it passes again. An output is bad if it's out of range, in air, oxygen or the pot, or if there's none in air.
+12. No step after a mistake in a FILE is carried out.
 
 ## Other rules
 - A cell lasts for one run, and so does its flag. A new run has no calibration, so it reports nothing until the cell passes again.

@@ -69,7 +69,8 @@ fn report_mistake(line_number: Int, message: LogLine) -> u8 {
   io.report(exit_bad_input, "o2cell: line {line_number}: {message}")
 }
 
-// A mistake doesn't end the run, since that would lose every cell's calibration to a typing slip.
+// A mistake ends the run of a FILE, whose later steps were written as if it had worked. On standard
+// input it doesn't, since that would lose every cell's calibration to a typing slip.
 fn run(options: Options) -> u8 {
   // No step after a mistake in a FILE is carried out.
   claim before Bench.run(_, _) {
@@ -78,10 +79,12 @@ fn run(options: Options) -> u8 {
 
   var cells = Bench.new(options.ambient, options.margin, options.valid)
   var line_number = 0, exit_code = exit_done
-  io.reader_or_stdin(options.file?.path()).each_line(line => {
+  var input = io.reader_or_stdin(options.file?.path())
+  while input.read_line() is some(line) {
     line_number += 1
     exit_code = max(exit_code, run_line(edit cells, line_number, line))
-  })
+    if exit_code == exit_bad_input and options.file is not none { break }
+  }
 
   exit_code
 }
