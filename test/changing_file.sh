@@ -1,0 +1,48 @@
+#!/bin/sh
+# Changes a FILE while the built program, $PROGRAM, is running it. It runs in an empty folder.
+set -eu
+
+passed='A: calibrated: air 10.500 mV, oxygen 50.239 mV, expected 50.239 mV'
+awk 'BEGIN { print "cell A\ncalibrate A"; for (i = 0; i < 50000; i++) print "read A 700" }' > original
+awk 'BEGIN { for (i = 0; i < 50000; i++) print "A: 699 mbar (34.716 mV)" }' > readings
+mkfifo answers
+
+# Takes the exit code and the message to expect, and then the command that makes the change. The
+# answers are held up after the first, as by a pager, so the run can't have ended by then.
+expect_after_change() {
+  cp original steps
+  touch -r original steps
+  "$PROGRAM" steps > answers 2> err &
+  exec 3< answers
+  read -r first <&3
+  sh -c "$3"
+  cat <&3 > out
+  code=0
+  wait $! || code=$?
+  if [ "$code" != "$1" ] || [ "$(cat err)" != "$2" ]; then
+    echo "$3: expected exit code $1 and '$2', but got $code and '$(cat err)'"
+    exit 1
+  fi
+  [ "$first" = "$passed" ]
+  cmp readings out
+}
+
+changed='o2cell: "steps": it changed during the run'
+expect_after_change 2 "$changed" 'echo "status A" >> steps'
+expect_after_change 2 "$changed" '{ echo "#"; cat original; } > steps'
+
+expect_after_change 0 '' 'rm steps'
+expect_after_change 0 '' 'echo "status A" > other; mv other steps'
+
+# A pipe is answered as each line arrives, and its first mistake ends the run while it's still open.
+mkfifo pipe
+"$PROGRAM" pipe > answers 2> err &
+exec 3< answers 4> pipe
+printf 'cell A\ncalibrate A\n' >&4
+read -r first <&3
+[ "$first" = "$passed" ]
+printf 'age A 900d\nread A 700\n' >&4
+code=0
+wait $! || code=$?
+[ "$code" = 2 ]
+[ -z "$(cat <&3)" ]
