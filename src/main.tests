@@ -1,5 +1,8 @@
 // These tests run the real main, with the real C model, on a simulated machine.
-import server/scenarios { CommandResult, becomes_true, run_command, start_command, write_file }
+import sim
+import server/scenarios {
+  CommandResult, becomes_true, main_host, run_command, start_command, write_file,
+}
 import ./plain_bench {
   Action, Gas, Limit, Name, Pot, Rating, Settings, Strength, Wait, run_plainly,
 }
@@ -1097,6 +1100,82 @@ test "a FILE is answered as if it ended at its first mistake, of whatever kind" 
 
     write_file("steps", concat([start, "read A 700\nhelp\nstatus C\n"]))
     expect run_command("steps") == expected
+  })
+}
+
+// The comments make this too long to be read all at once.
+const long_file: Text = "cell A\ncalibrate A\n" + "# {"-".repeat(40_000)}\nread A 700\n".repeat(3)
+
+// Runs `long_file`, and calls `change` just before this operation on a file. Also returns what had
+// been answered by then, or none if the run ended sooner.
+fn run_and_change(operation: Int, change: concurrent fn()) -> (CommandResult, Text?) {
+  write_file("steps", long_file)
+  process = start_command("steps")
+  (exit_code, answered) = sim.pause_at_file_operation(
+    operation,
+    1m,
+    () => process.wait_for_exit(2m) else panic("a run of a file ends"),
+    _ => {
+      change()
+      process.stdout()
+    },
+  )
+
+  (CommandResult { exit_code, stdout: process.stdout(), stderr: process.stderr() }, answered)
+}
+
+const file_operations = 30
+
+test "whenever a FILE changes, its versions aren't mixed and no step is dropped quietly"
+    with scenarios {
+  later = each<Text>(
+    long_file + "status A\n",
+    "#\n" + long_file,
+    long_file.replace("700", "800"),
+    long_file[..long_file.size - 2],
+    "",
+  )
+  keeps_time = each(false, true)
+  with_tool(() => {
+    as_it_was = run_command("", input: long_file)
+    as_it_is = run_command("", input: later)
+    var reports = 0
+    for operation in 1..=file_operations {
+      (result, changed_after) = run_and_change(operation, () => {
+        if keeps_time {
+          main_host().edit_disk(disk => { disk.files["steps"] = copy later.bytes })
+        } else {
+          write_file("steps", later)
+        }
+      })
+
+      // So no operation is left out.
+      if operation == file_operations { expect changed_after is none }
+
+      answered = changed_after else as_it_was.stdout
+      if result.exit_code == 2 {
+        expect result.stderr == "o2cell: \"steps\": it changed during the run\n"
+        expect as_it_was.stdout.starts_with(result.stdout)
+        reports += 1
+      } else if answered.is_empty() {
+        expect result == as_it_is
+      } else {
+        expect answered == as_it_was.stdout and result == as_it_was
+      }
+    }
+
+    expect reports > 0
+  })
+}
+
+test "deleting a FILE once it's open changes nothing" with scenarios {
+  operation = each(2..=file_operations)
+  with_tool(() => {
+    (result, _) = run_and_change(
+      operation,
+      () => main_host().run_function(() => io.remove("steps") catch e { panic("{e}") }),
+    )
+    expect result == run_command("", input: long_file)
   })
 }
 
