@@ -13,6 +13,7 @@
 10. Restoring never adds a day to a calibration's life.
 11. After a check is refused for a bad output, I get no reading from the cell until it passes again. An output is bad if it's out of range, in air, oxygen or the pot, or if there's none in air.
 12. No step after a mistake in a FILE is carried out.
+13. A run carries out only steps that were in its FILE when it began.
 
 ## Other rules
 - A cell lasts for one run, and so does its flag. A new run has no calibration, so it reports nothing until the cell passes again.

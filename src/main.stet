@@ -7,6 +7,7 @@ import system { Stdout }
 import ./bench { Bench, Mistake }
 import ./calibration { Margin }
 import ./cell { Cell }
+import ./input { Input }
 import ./model { Model }
 import ./steps
 import ./units { Ambient, Days }
@@ -79,13 +80,16 @@ fn run(options: Options) -> u8 {
 
   var cells = Bench.new(options.ambient, options.margin, options.valid)
   var line_number = 0, exit_code = exit_done
-  var input = io.reader_or_stdin(options.file?.path())
+  var input = Input.open(options.file?.path())
   while input.read_line() is some(line) {
     line_number += 1
     exit_code = max(exit_code, run_line(edit cells, line_number, line))
     if exit_code == exit_bad_input and options.file is not none { break }
   }
 
+  // A step isn't answered while a slow reader holds it up. main reports any output that was lost.
+  _ = Stdout.flush()
+  input.fail_if_changed()
   exit_code
 }
 

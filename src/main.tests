@@ -1154,7 +1154,7 @@ test "whenever a FILE changes, its versions aren't mixed and no step is dropped 
 
       answered = changed_after else as_it_was.stdout
       if result.exit_code == 2 {
-        expect result.stderr == "o2cell: \"steps\": it changed during the run\n"
+        expect result.stderr == "o2cell: \"steps\": it has changed since it was read\n"
         expect as_it_was.stdout.starts_with(result.stdout)
         reports += 1
       } else if answered.is_empty() {
@@ -1280,6 +1280,17 @@ test "however a line ends, the next step is taken or a mistake is reported" with
 test "no mix of line endings loses a step quietly" (lines: List<(Content, LineEnd)>)
     with scenarios {
   expect_no_step_is_lost(lines)
+}
+
+test "a FILE is split into the same lines as standard input" (lines: List<Content>) with scenarios {
+  start = each("", "\u{feff}")
+  end = each(LineEnd.lf, LineEnd.cr_lf, LineEnd.cr_cr_lf).characters
+  ending = each<Text>("status A", "status A\r", "status A{end}", "\u{feff}status A")
+  input = "{start}cell A{end}{lines.map(content => "{content.line}{end}").join("")}{ending}"
+  with_tool(() => {
+    write_file("steps", input)
+    expect run_command("steps") == run_command("", input: input)
+  })
 }
 
 test "help lists the steps, or one step's options" with scenarios {

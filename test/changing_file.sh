@@ -27,12 +27,20 @@ expect_after_change() {
   cmp readings out
 }
 
-changed='o2cell: "steps": it changed during the run'
+changed='o2cell: "steps": it has changed since it was read'
 expect_after_change 2 "$changed" 'echo "status A" >> steps'
 expect_after_change 2 "$changed" '{ echo "#"; cat original; } > steps'
+expect_after_change 2 "$changed" ': > steps'
+expect_after_change 2 "$changed" 'sed s/700/800/ original > steps; touch -r original steps'
+expect_after_change 2 "$changed" 'echo "status A" > steps; cat original > steps'
 
 expect_after_change 0 '' 'rm steps'
 expect_after_change 0 '' 'echo "status A" > other; mv other steps'
+
+# If a mistake ends the run, the change is reported too, since the line's number may have moved.
+echo 'status B' >> original
+expect_after_change 2 "o2cell: line 50003: there's no cell named B
+$changed" 'echo "status A" >> steps'
 
 # A pipe is answered as each line arrives, and its first mistake ends the run while it's still open.
 mkfifo pipe
