@@ -73,3 +73,18 @@ code=0
 [ "$(grep -c '[02468]: 1299 mbar (64.472 mV)$' out)" = 10000 ]
 [ "$(grep -c '[13579]: restore refused: flagged as current-limited$' out)" = 10000 ]
 [ "$(grep -c '[13579]: reading rejected: flagged as current-limited$' out)" = 10000 ]
+
+# Each of 20,000 cells gives a bad output and is cured. Every other one then passes again.
+awk 'BEGIN {
+  for (i = 0; i < 20000; i++) {
+    print "cell c" i "\ncalibrate c" i "\nlimit c" i " 0.5\ncalibrate c" i "\nlimit c" i " 150"
+    if (i % 2) print "calibrate c" i
+    print "calibrate c" i " --pot 16000\nrestore c" i "\nread c" i " 700"
+  }
+}' > steps
+code=0
+"$PROGRAM" steps > out || code=$?
+[ "$code" = 1 ]
+[ "$(grep -c '[02468]: restore refused: bad output since its last pass$' out)" = 10000 ]
+[ "$(grep -c '[02468]: reading rejected: not calibrated$' out)" = 10000 ]
+[ "$(grep -c '[13579]: 699 mbar (34.716 mV)$' out)" = 10000 ]
