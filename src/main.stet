@@ -27,6 +27,9 @@ claim never uses Cell.calibrate except [Bench.calibrate]
 claim never uses Cell.restore except [Bench.restore]
 claim never uses Cell.read except [Bench.read]
 
+// Every step is carried out by `run`, so that its rule about mistakes covers them all.
+claim never uses Bench.run except [run]
+
 // Calibrates and reads modeled oxygen cells, by one step on each line of FILE or standard input.
 // The step `help` lists the others.
 data Options {
