@@ -1282,11 +1282,12 @@ test "no mix of line endings loses a step quietly" (lines: List<(Content, LineEn
   expect_no_step_is_lost(lines)
 }
 
-test "a FILE is split into the same lines as standard input" (lines: List<Content>) with scenarios {
+test "a FILE is split into the same lines as standard input" with scenarios {
   start = each("", "\u{feff}")
-  end = each(LineEnd.lf, LineEnd.cr_lf, LineEnd.cr_cr_lf).characters
+  end = each(LineEnd.all).characters
   ending = each<Text>("status A", "status A\r", "status A{end}", "\u{feff}status A")
-  input = "{start}cell A{end}{lines.map(content => "{content.line}{end}").join("")}{ending}"
+  lines = Content.all.map(content => "{content.line}{end}").join("")
+  input = "{start}cell A{end}{lines}{ending}"
   with_tool(() => {
     write_file("steps", input)
     expect run_command("steps") == run_command("", input: input)
