@@ -42,3 +42,6 @@ These are in addition to the five above. None breaks a rule in SPEC.md, README.m
 8. **A worse cell is easier to clear than a better one.** `cell A --limit 70; calibrate A --pot 1600` has to pass that pot before it's used again. With `--limit 40` the cell fails before it goes in, so after a partial cure, `limit A 70`, a plain `calibrate A` passes it. Should the flag keep the pot that was asked for?
 9. **A flagged cell can pass with no cure, by drifting down toward its limit.** `cell A --wear 0 --limit 45 --drift 0.1; calibrate A; age A 60; calibrate A` is flagged at 45.000 mV in oxygen, and then passes at the same 45.000 mV. It takes a drift that outruns the wear, which the defaults don't have. Should a flagged cell have to give more than it did when it failed?
 10. **Steps added to a file during its run are dropped with no warning.** No page says that a run stops at the size that the file had at the start. I took `cell A; calibrate A` and 50,000 of `read A 700`, and held up the output, as a pager would. A `status A` that was then appended got no answer, and the run exited with 0. Rewriting the file in place with a `#` line on top made the last step `read A 70`, which showed 69 mbar. Replacing the file by a rename is safe, and emptying it ends the run with 2.
+
+## The owner's answer, 2027-01-07
+Gaps 1, 7 and 10 are mended, and README.md now gives gap 6 and how to avoid it. `restore` never brings back a flagged cell's calibration. The other gaps stay as built.
