@@ -7,28 +7,52 @@ import ./plain_bench {
   Action, Gas, Limit, Name, Pot, Rating, Settings, Strength, Wait, run_plainly,
 }
 
-fn with_tool(scene: fn()) {
-  scenarios.run(main, autostart: false, files: [("steps", "cell A\ncalibrate A\n")], scene)
+with scenarios
+
+fn with_tool(scene: fn()) { scenarios.run(main, autostart: false, scene) }
+
+// Runs the command on a machine of its own, with these steps on standard input.
+fn run_steps(input: [u8], options: Str = "") -> CommandResult {
+  var result = CommandResult {}
+  with_tool(() => { result = run_command(options, input: input) })
+  result
+}
+
+// The same, with the steps in a FILE named "steps".
+fn run_file(contents: [u8], options: Str = "") -> CommandResult {
+  var result = CommandResult {}
+  with_tool(() => {
+    write_file("steps", contents)
+    result = run_command("{options} steps")
+  })
+
+  result
 }
 
 fn help_for(option: Str) -> Text {
-  help = run_command("--help").stdout
+  help = run_steps("", options: "--help").stdout
   help.lines().first_where(line => line.contains(option)) else panic("the help lists every option")
 }
 
-const sound = "calibrated: air 10.500 mV, oxygen 50.239 mV, expected 50.239 mV"
-const deep = "at least 1299 mbar (64.472 mV), unchecked above 1013 mbar"
+const calibrate_a = "cell A\ncalibrate A\n"
 
-test "a sound cell is calibrated, and then read" with scenarios {
-  with_tool(() => {
-    expect run_command("steps") == CommandResult { stdout: "A: {sound}\n" }
-    expect run_command("", input: "cell A\ncalibrate A\n\nread A 1300 # at depth")
-      == CommandResult { stdout: "A: {sound}\nA: {deep}\n" }
-    expect run_command("") == CommandResult {}
-  })
+// What a new, default cell answers to a check: as it is, limited to 40 mV, and with a pot of 16000.
+const sound = "calibrated: air 10.500 mV, oxygen 50.239 mV, expected 50.239 mV"
+const limited = "CURRENT-LIMITED: air 10.500 mV, oxygen 40.000 mV, expected 50.239 mV"
+
+const pot_too_high =
+  "calibration refused: the pot would give 793.512 mV, above the rated 130.000 mV"
+
+test "a sound cell is calibrated, and then read" {
+  expect run_file(calibrate_a) == CommandResult { stdout: "A: {sound}\n" }
+  expect run_steps("cell A\ncalibrate A\n\nread A 1300 # at depth") == CommandResult {
+    stdout: "A: {sound}\nA: at least 1299 mbar (64.472 mV), unchecked above 1013 mbar\n",
+  }
+
+  expect run_steps("") == CommandResult {}
 }
 
-test "each cell has its own standing" with scenarios {
+test "each cell has its own standing" {
   input = """
     cell A
     cell B --limit 40
@@ -41,18 +65,16 @@ test "each cell has its own standing" with scenarios {
     """
   stdout = """
     A: {sound}
-    B: CURRENT-LIMITED: air 10.500 mV, oxygen 40.000 mV, expected 50.239 mV
+    B: {limited}
     B: reading rejected: flagged as current-limited
     C: reading rejected: not calibrated
     A: 499 mbar (24.797 mV)
 
     """
-  with_tool(() => {
-    expect run_command("", input: input) == CommandResult { exit_code: 1, stdout }
-  })
+  expect run_steps(input) == CommandResult { exit_code: 1, stdout }
 }
 
-test "a cell that wears out is flagged at its next calibration" with scenarios {
+test "a cell that wears out is flagged at its next calibration" {
   input = """
     cell A
     status A
@@ -80,12 +102,10 @@ test "a cell that wears out is flagged at its next calibration" with scenarios {
     A: 211 mbar (9.567 mV)
 
     """
-  with_tool(() => {
-    expect run_command("", input: input) == CommandResult { exit_code: 1, stdout }
-  })
+  expect run_steps(input) == CommandResult { exit_code: 1, stdout }
 }
 
-test "a reading in gas that's richer than the check is marked" with scenarios {
+test "a reading in gas that's richer than the check is marked" {
   input = """
     cell A
     age A 830
@@ -102,12 +122,10 @@ test "a reading in gas that's richer than the check is marked" with scenarios {
     A: at least 1011 mbar (46.000 mV), unchecked above 1013 mbar
 
     """
-  with_tool(() => {
-    expect run_command("", input: input) == CommandResult { stdout }
-  })
+  expect run_steps(input) == CommandResult { stdout }
 }
 
-test "the mark starts at exactly 90% of the check's output, whatever the margin" with scenarios {
+test "the mark starts at exactly 90% of the check's output, whatever the margin" {
   margin = each(1, 5, 20)
   input = """
     cell A --limit 50
@@ -123,13 +141,11 @@ test "the mark starts at exactly 90% of the check's output, whatever the margin"
     A: 907 mbar (44.999 mV)
 
     """
-  with_tool(() => {
-    expect run_command("--margin {margin}", input: input) == CommandResult { stdout }
-  })
+  expect run_steps(input, options: "--margin {margin}") == CommandResult { stdout }
 }
 
 // 90% of 24.797 mV is 22.3173 mV, so rounding that would mark the first reading too.
-test "a sound cell is marked too, with the pressure of its calibration" with scenarios {
+test "a sound cell is marked too, with the pressure of its calibration" {
   input = "cell A\ncalibrate A\nread A 450\nread A 451\nread A 1300\n"
   stdout = """
     A: calibrated: air 5.182 mV, oxygen 24.797 mV, expected 24.794 mV
@@ -138,45 +154,36 @@ test "a sound cell is marked too, with the pressure of its calibration" with sce
     A: at least 1299 mbar (64.472 mV), unchecked above 500 mbar
 
     """
-  with_tool(() => {
-    expect run_command("--ambient 500", input: input) == CommandResult { stdout }
-  })
+  expect run_steps(input, options: "--ambient 500") == CommandResult { stdout }
 }
 
 // README.md gives this cell, and both ways to avoid its low reading.
-test "a weak cell wears past the mark at the defaults, but not with fewer valid days or a pot"
-    with scenarios {
+test "a weak cell wears past the mark at the defaults, but not with fewer valid days or a pot" {
   worn = "cell A --air 9\nage A 902\n"
   passed = "A: calibrated: air 8.188 mV, oxygen 37.250 mV, expected 39.177 mV\n"
-  with_tool(() => {
-    expect run_command("", input: "{worn}calibrate A\nage A 30\nread A 1600\n")
-      == CommandResult { stdout: "{passed}A: 866 mbar (33.500 mV)\n" }
+  expect run_steps("{worn}calibrate A\nage A 30\nread A 1600\n")
+    == CommandResult { stdout: "{passed}A: 866 mbar (33.500 mV)\n" }
 
-    input = "{worn}calibrate A\nage A 29\nread A 1600\nage A 1\nread A 1600\n"
-    expect run_command("--valid 29", input: input).stdout
-      == "{passed}A: at least 869 mbar (33.625 mV), unchecked above 1013 mbar\n"
-        + "A: reading rejected: calibration expired\n"
+  input = "{worn}calibrate A\nage A 29\nread A 1600\nage A 1\nread A 1600\n"
+  expect run_steps(input, options: "--valid 29").stdout
+    == "{passed}A: at least 869 mbar (33.625 mV), unchecked above 1013 mbar\n"
+      + "A: reading rejected: calibration expired\n"
 
-    expect run_command("", input: "{worn}calibrate A --pot 1600\n").stdout
-      .contains("CURRENT-LIMITED")
-  })
+  expect run_steps("{worn}calibrate A --pot 1600\n").stdout.contains("CURRENT-LIMITED")
 }
 
-test "at the default wear and days, only an output under 37.5 mV can wear past the mark"
-    with scenarios {
+test "at the default wear and days, only an output under 37.5 mV can wear past the mark" {
   (limit, reading) = each<(Str, Str)>(
     ("37.5", "at least 893 mbar (33.750 mV), unchecked above 1013 mbar"),
     ("37.499", "893 mbar (33.749 mV)"),
   )
 
   input = "cell A --air 8 --limit {limit}\ncalibrate A\nage A 30\nread A 1600\n"
-  with_tool(() => {
-    result = run_command("", input: input)
-    expect result.exit_code == 0 and result.stdout.ends_with("\nA: {reading}\n")
-  })
+  result = run_steps(input)
+  expect result.exit_code == 0 and result.stdout.ends_with("\nA: {reading}\n")
 }
 
-test "an old calibration gives no reading, and a flag outlasts it" with scenarios {
+test "an old calibration gives no reading, and a flag outlasts it" {
   input = """
     cell A
     calibrate A
@@ -195,12 +202,10 @@ test "an old calibration gives no reading, and a flag outlasts it" with scenario
     A: 2,000 days old, drift 20%, limit 0.000 mV, flagged as current-limited
 
     """
-  with_tool(() => {
-    expect run_command("", input: input) == CommandResult { exit_code: 1, stdout }
-  })
+  expect run_steps(input) == CommandResult { exit_code: 1, stdout }
 }
 
-test "a calibration lasts for 30 of its own cell's days, from when it passed" with scenarios {
+test "a calibration lasts for 30 of its own cell's days, from when it passed" {
   input = """
     cell A
     cell B
@@ -231,12 +236,10 @@ test "a calibration lasts for 30 of its own cell's days, from when it passed" wi
     A: 697 mbar (34.157 mV)
 
     """
-  with_tool(() => {
-    expect run_command("", input: input) == CommandResult { exit_code: 1, stdout }
-  })
+  expect run_steps(input) == CommandResult { exit_code: 1, stdout }
 }
 
-test "with --valid 0, one day expires a calibration, and status alone exits with 0" with scenarios {
+test "with --valid 0, one day expires a calibration, and status alone exits with 0" {
   input = "cell A\ncalibrate A\nage A 0\nread A 700\nage A 1\nstatus A\n"
   stdout = """
     A: {sound}
@@ -244,12 +247,10 @@ test "with --valid 0, one day expires a calibration, and status alone exits with
     A: 1 day old, drift 0.01%, limit 149.875 mV, calibration expired
 
     """
-  with_tool(() => {
-    expect run_command("--valid 0", input: input) == CommandResult { stdout }
-  })
+  expect run_steps(input, options: "--valid 0") == CommandResult { stdout }
 }
 
-test "a cell that has no calibration, or had it withdrawn, doesn't expire" with scenarios {
+test "a cell that has no calibration, or had it withdrawn, doesn't expire" {
   input = """
     cell A
     cell B
@@ -272,24 +273,20 @@ test "a cell that has no calibration, or had it withdrawn, doesn't expire" with 
     A: 8 days old, drift 0.08%, limit 0.500 mV, not calibrated
 
     """
-  with_tool(() => {
-    expect run_command("--valid 7", input: input) == CommandResult { exit_code: 1, stdout }
-  })
+  expect run_steps(input, options: "--valid 7") == CommandResult { exit_code: 1, stdout }
 }
 
-test "--valid takes only a whole number from 0 to 100,000, as the help says" with scenarios {
-  with_tool(() => {
-    for days in ["-1", "100001", "1.5", "30d", "1e3", "month", "18446744073709551646"] {
-      result = run_command("--valid {days} steps")
-      expect result is CommandResult { exit_code: 2, stdout: "", .. }
-      expect result.stderr.contains("--valid")
-    }
+test "--valid takes only a whole number from 0 to 100,000, as the help says" {
+  for days in ["-1", "100001", "1.5", "30d", "1e3", "month", "18446744073709551646"] {
+    result = run_file(calibrate_a, options: "--valid {days}")
+    expect result is CommandResult { exit_code: 2, stdout: "", .. }
+    expect result.stderr.contains("--valid")
+  }
 
-    expect help_for("--valid DAYS").ends_with("(0 to 100000) (30 by default)")
-  })
+  expect help_for("--valid DAYS").ends_with("(0 to 100000) (30 by default)")
 }
 
-test "a pass in the pot moves the mark, until a plain calibration replaces it" with scenarios {
+test "a pass in the pot moves the mark, until a plain calibration replaces it" {
   input = """
     cell A
     calibrate A --pot 1600
@@ -312,13 +309,10 @@ test "a pass in the pot moves the mark, until a plain calibration replaces it" w
     A: 0 days old, drift 0%, limit 150.000 mV, calibrated at 10.500 mV in air and 50.239 mV in oxygen
 
     """
-  with_tool(() => {
-    expect run_command("", input: input) == CommandResult { stdout }
-  })
+  expect run_steps(input) == CommandResult { stdout }
 }
 
-test "a cell fails in the pot a microvolt past the margin, and the mark goes by its output"
-    with scenarios {
+test "a cell fails in the pot a microvolt past the margin, and the mark goes by its output" {
   input = """
     cell A --limit 75.384
     cell B --limit 75.383
@@ -338,13 +332,10 @@ test "a cell fails in the pot a microvolt past the margin, and the mark goes by 
     B: reading rejected: flagged as current-limited
 
     """
-  with_tool(() => {
-    expect run_command("", input: input) == CommandResult { exit_code: 1, stdout }
-  })
+  expect run_steps(input) == CommandResult { exit_code: 1, stdout }
 }
 
-test "a cell that fails at ambient pressure stays out of the pot, and any pass clears it"
-    with scenarios {
+test "a cell that fails at ambient pressure stays out of the pot, and any pass clears it" {
   input = """
     cell A --limit 40
     calibrate A --pot 1600
@@ -357,22 +348,19 @@ test "a cell that fails at ambient pressure stays out of the pot, and any pass c
     read A 700
     """
   stdout = """
-    A: CURRENT-LIMITED: air 10.500 mV, oxygen 40.000 mV, expected 50.239 mV
+    A: {limited}
     A: 0 days old, drift 0%, limit 40.000 mV, flagged as current-limited
     A: calibration refused: the pot would give 148.783 mV, above the rated 130.000 mV
     A: reading rejected: flagged as current-limited
     A: {sound}
-    A: calibration refused: the pot would give 793.512 mV, above the rated 130.000 mV
+    A: {pot_too_high}
     A: reading rejected: not calibrated
 
     """
-  with_tool(() => {
-    expect run_command("", input: input) == CommandResult { exit_code: 1, stdout }
-  })
+  expect run_steps(input) == CommandResult { exit_code: 1, stdout }
 }
 
-test "a worn cell that passes at ambient pressure fails in the pot, and then needs that pot"
-    with scenarios {
+test "a worn cell that passes at ambient pressure fails in the pot, and then needs that pot" {
   input = """
     cell A
     age A 700
@@ -393,13 +381,10 @@ test "a worn cell that passes at ambient pressure fails in the pot, and then nee
     A: 740 days old, drift 7.4%, limit 57.500 mV, flagged as current-limited at 1600 mbar
 
     """
-  with_tool(() => {
-    expect run_command("", input: input) == CommandResult { exit_code: 1, stdout }
-  })
+  expect run_steps(input) == CommandResult { exit_code: 1, stdout }
 }
 
-test "a flag keeps the highest pot that was failed, until the cell passes in one as high"
-    with scenarios {
+test "a flag keeps the highest pot that was failed, until the cell passes in one as high" {
   input = """
     cell A --limit 70
     calibrate A --pot 1600
@@ -418,7 +403,7 @@ test "a flag keeps the highest pot that was failed, until the cell passes in one
   stdout = """
     A: CURRENT-LIMITED: air 10.500 mV, oxygen 50.239 mV, expected 50.239 mV, pot 70.000 mV at 1600 mbar, expected 79.351 mV
     A: CURRENT-LIMITED: air 10.500 mV, oxygen 50.239 mV, expected 50.239 mV, pot 70.000 mV at 2000 mbar, expected 99.189 mV
-    A: CURRENT-LIMITED: air 10.500 mV, oxygen 40.000 mV, expected 50.239 mV
+    A: {limited}
     A: 0 days old, drift 0%, limit 40.000 mV, flagged as current-limited at 2000 mbar
     A: calibration refused: needs a pot of at least 2000 mbar
     A: calibration refused: the pot would give 148.783 mV, above the rated 130.000 mV
@@ -428,14 +413,11 @@ test "a flag keeps the highest pot that was failed, until the cell passes in one
     A: {sound}
 
     """
-  with_tool(() => {
-    expect run_command("", input: input) == CommandResult { exit_code: 1, stdout }
-  })
+  expect run_steps(input) == CommandResult { exit_code: 1, stdout }
 }
 
 // README.md gives these pots. Each limit is the least that passes its pot, or is well above it.
-test "1600 mbar is unmarked from a pot of 1778, or 1872 if the cell only just passes"
-    with scenarios {
+test "1600 mbar is unmarked from a pot of 1778, or 1872 if the cell only just passes" {
   (limit, pot, reading) = each<(Str, Int, Str)>(
     ("150", 1777, "at least 1599 mbar (79.351 mV), unchecked above 1777 mbar"),
     ("150", 1778, "1599 mbar (79.351 mV)"),
@@ -443,14 +425,11 @@ test "1600 mbar is unmarked from a pot of 1778, or 1872 if the cell only just pa
     ("88.199", 1872, "1599 mbar (79.351 mV)"),
   )
 
-  with_tool(() => {
-    result =
-      run_command("", input: "cell A --limit {limit}\ncalibrate A --pot {pot}\nread A 1600\n")
-    expect result.exit_code == 0 and result.stdout.ends_with("\nA: {reading}\n")
-  })
+  result = run_steps("cell A --limit {limit}\ncalibrate A --pot {pot}\nread A 1600\n")
+  expect result.exit_code == 0 and result.stdout.ends_with("\nA: {reading}\n")
 }
 
-test "a calibration with a pot expires as a whole" with scenarios {
+test "a calibration with a pot expires as a whole" {
   input = """
     cell A
     calibrate A --pot 1600
@@ -469,13 +448,11 @@ test "a calibration with a pot expires as a whole" with scenarios {
     A: 8 days old, drift 0.08%, limit 149.000 mV, calibration expired
 
     """
-  with_tool(() => {
-    expect run_command("--ambient 850 --valid 7", input: input)
-      == CommandResult { exit_code: 1, stdout }
-  })
+  expect run_steps(input, options: "--ambient 850 --valid 7")
+    == CommandResult { exit_code: 1, stdout }
 }
 
-test "the pot isn't used if the line, as it's shown, is above the rated maximum" with scenarios {
+test "the pot isn't used if the line, as it's shown, is above the rated maximum" {
   input = """
     cell A --rated-max 79.342
     cell B --rated-max 79.343
@@ -492,13 +469,10 @@ test "the pot isn't used if the line, as it's shown, is above the rated maximum"
     B: 0 days old, drift 0%, limit 150.000 mV, not calibrated
 
     """
-  with_tool(() => {
-    expect run_command("--ambient 700", input: input) == CommandResult { exit_code: 1, stdout }
-  })
+  expect run_steps(input, options: "--ambient 700") == CommandResult { exit_code: 1, stdout }
 }
 
-test "a pot that isn't above the ambient pressure, or is above 100,000, changes nothing"
-    with scenarios {
+test "a pot that isn't above the ambient pressure, or is above 100,000, changes nothing" {
   input = """
     cell A
     calibrate A --pot 1600
@@ -518,24 +492,19 @@ test "a pot that isn't above the ambient pressure, or is above 100,000, changes 
     o2cell: line 4: --pot: has to be above the ambient pressure, and at most 100000
 
     """
-  with_tool(() => {
-    expect run_command("", input: input) == CommandResult { exit_code: 2, stdout, stderr }
-  })
+  expect run_steps(input) == CommandResult { exit_code: 2, stdout, stderr }
 }
 
-test "any other --pot is a mistake that names it, and doesn't restart the count of days"
-    with scenarios {
+test "any other --pot is a mistake that names it, and doesn't restart the count of days" {
   pot = each("", "0", "-1600", "1013", "1600.5", "1,600", "1e4", "high", "18446744073709553216")
   name = each("A", "unknown")
   input = "cell A\ncalibrate A\nage A 30\ncalibrate {name} --pot {pot}\nage A 1\nread A 700\n"
-  with_tool(() => {
-    result = run_command("", input: input)
-    expect result.exit_code == 2 and result.stderr.starts_with("o2cell: line 4: --pot")
-    expect result.stdout == "A: {sound}\nA: reading rejected: calibration expired\n"
-  })
+  result = run_steps(input)
+  expect result.exit_code == 2 and result.stderr.starts_with("o2cell: line 4: --pot")
+  expect result.stdout == "A: {sound}\nA: reading rejected: calibration expired\n"
 }
 
-test "a calibration that's lost to a slip is restored, with its pot" with scenarios {
+test "a calibration that's lost to a slip is restored, with its pot" {
   input = """
     cell A
     calibrate A --pot 1600
@@ -548,7 +517,7 @@ test "a calibration that's lost to a slip is restored, with its pot" with scenar
     """
   stdout = """
     A: {sound}, pot 79.351 mV at 1600 mbar, expected 79.351 mV
-    A: calibration refused: the pot would give 793.512 mV, above the rated 130.000 mV
+    A: {pot_too_high}
     A: reading rejected: not calibrated
     A: restored: calibrated at 10.500 mV in air and 50.239 mV in oxygen, checked to 1600 mbar
     A: 1299 mbar (64.472 mV)
@@ -556,13 +525,10 @@ test "a calibration that's lost to a slip is restored, with its pot" with scenar
     A: 0 days old, drift 0%, limit 150.000 mV, calibrated at 10.500 mV in air and 50.239 mV in oxygen, checked to 1600 mbar
 
     """
-  with_tool(() => {
-    expect run_command("", input: input) == CommandResult { exit_code: 1, stdout }
-  })
+  expect run_steps(input) == CommandResult { exit_code: 1, stdout }
 }
 
-test "restore takes the last pass of the cell that it names, however many checks were refused since"
-    with scenarios {
+test "restore takes the last pass of the cell that it names, however many checks were refused since" {
   input = """
     cell A
     cell B
@@ -583,18 +549,16 @@ test "restore takes the last pass of the cell that it names, however many checks
     B: {sound}, pot 79.351 mV at 1600 mbar, expected 79.351 mV
     A: calibration refused: the pot would give 791.925 mV, above the rated 130.000 mV
     A: calibration refused: the pot would give 148.485 mV, above the rated 130.000 mV
-    B: calibration refused: the pot would give 793.512 mV, above the rated 130.000 mV
+    B: {pot_too_high}
     A: restored: calibrated at 10.479 mV in air and 50.138 mV in oxygen
     A: at least 1299 mbar (64.343 mV), unchecked above 1013 mbar
     B: reading rejected: not calibrated
 
     """
-  with_tool(() => {
-    expect run_command("", input: input) == CommandResult { exit_code: 1, stdout }
-  })
+  expect run_steps(input) == CommandResult { exit_code: 1, stdout }
 }
 
-test "a restored calibration expires on the day that it always would have" with scenarios {
+test "a restored calibration expires on the day that it always would have" {
   input = """
     cell A --drift 0.1
     calibrate A
@@ -620,12 +584,10 @@ test "a restored calibration expires on the day that it always would have" with 
     A: 31 days old, drift 3.1%, limit 146.125 mV, calibration expired
 
     """
-  with_tool(() => {
-    expect run_command("", input: input) == CommandResult { exit_code: 1, stdout }
-  })
+  expect run_steps(input) == CommandResult { exit_code: 1, stdout }
 }
 
-test "a calibration that would have expired isn't restored" with scenarios {
+test "a calibration that would have expired isn't restored" {
   input = """
     cell A
     cell B
@@ -652,13 +614,10 @@ test "a calibration that would have expired isn't restored" with scenarios {
     B: restore refused: calibration expired
 
     """
-  with_tool(() => {
-    expect run_command("--valid 7", input: input) == CommandResult { exit_code: 1, stdout }
-  })
+  expect run_steps(input, options: "--valid 7") == CommandResult { exit_code: 1, stdout }
 }
 
-test "there's nothing to restore if a cell has never passed, or still has its calibration"
-    with scenarios {
+test "there's nothing to restore if a cell has never passed, or still has its calibration" {
   input = """
     cell A
     restore A
@@ -671,7 +630,7 @@ test "there's nothing to restore if a cell has never passed, or still has its ca
     """
   stdout = """
     A: restore refused: nothing to restore
-    A: calibration refused: the pot would give 793.512 mV, above the rated 130.000 mV
+    A: {pot_too_high}
     A: restore refused: nothing to restore
     A: reading rejected: not calibrated
     A: {sound}
@@ -679,13 +638,10 @@ test "there's nothing to restore if a cell has never passed, or still has its ca
     A: 699 mbar (34.716 mV)
 
     """
-  with_tool(() => {
-    expect run_command("", input: input) == CommandResult { exit_code: 1, stdout }
-  })
+  expect run_steps(input) == CommandResult { exit_code: 1, stdout }
 }
 
-test "a calibration can be lost and restored again, and the cell's limit stays as it is now"
-    with scenarios {
+test "a calibration can be lost and restored again, and the cell's limit stays as it is now" {
   input = """
     cell A
     calibrate A --pot 1600
@@ -709,12 +665,10 @@ test "a calibration can be lost and restored again, and the cell's limit stays a
     A: 0 days old, drift 0%, limit 120.000 mV, calibrated at 8.810 mV in air and 42.155 mV in oxygen, checked to 1600 mbar
 
     """
-  with_tool(() => {
-    expect run_command("--ambient 850", input: input) == CommandResult { exit_code: 1, stdout }
-  })
+  expect run_steps(input, options: "--ambient 850") == CommandResult { exit_code: 1, stdout }
 }
 
-test "restoring an unknown name is a mistake, and restores no other cell" with scenarios {
+test "restoring an unknown name is a mistake, and restores no other cell" {
   input = """
     cell A
     calibrate A
@@ -724,18 +678,15 @@ test "restoring an unknown name is a mistake, and restores no other cell" with s
     """
   stdout = """
     A: {sound}
-    A: calibration refused: the pot would give 793.512 mV, above the rated 130.000 mV
+    A: {pot_too_high}
     A: reading rejected: not calibrated
 
     """
   stderr = "o2cell: line 4: there's no cell named a\n"
-  with_tool(() => {
-    expect run_command("", input: input) == CommandResult { exit_code: 2, stdout, stderr }
-  })
+  expect run_steps(input) == CommandResult { exit_code: 2, stdout, stderr }
 }
 
-test "restore doesn't clear a flag, even once the fault is gone or another check is refused"
-    with scenarios {
+test "restore doesn't clear a flag, even once the fault is gone or another check is refused" {
   input = """
     cell A
     cell B
@@ -757,24 +708,21 @@ test "restore doesn't clear a flag, even once the fault is gone or another check
   stdout = """
     A: {sound}
     B: {sound}
-    A: CURRENT-LIMITED: air 10.500 mV, oxygen 40.000 mV, expected 50.239 mV
+    A: {limited}
     B: CURRENT-LIMITED: air 10.500 mV, oxygen 50.239 mV, expected 50.239 mV, pot 70.000 mV at 1600 mbar, expected 79.351 mV
     A: restore refused: flagged as current-limited
     B: restore refused: flagged as current-limited
-    A: calibration refused: the pot would give 793.512 mV, above the rated 130.000 mV
+    A: {pot_too_high}
     A: restore refused: flagged as current-limited
     A: reading rejected: flagged as current-limited
     B: reading rejected: flagged as current-limited
     B: 0 days old, drift 0%, limit 70.000 mV, flagged as current-limited at 1600 mbar
 
     """
-  with_tool(() => {
-    expect run_command("", input: input) == CommandResult { exit_code: 1, stdout }
-  })
+  expect run_steps(input) == CommandResult { exit_code: 1, stdout }
 }
 
-test "a flagged cell that has never passed, or passed too long ago, is refused for that"
-    with scenarios {
+test "a flagged cell that has never passed, or passed too long ago, is refused for that" {
   input = """
     cell A --limit 40
     calibrate A
@@ -790,21 +738,19 @@ test "a flagged cell that has never passed, or passed too long ago, is refused f
     read A 700
     """
   stdout = """
-    A: CURRENT-LIMITED: air 10.500 mV, oxygen 40.000 mV, expected 50.239 mV
+    A: {limited}
     A: restore refused: nothing to restore
     A: {sound}
-    A: CURRENT-LIMITED: air 10.500 mV, oxygen 40.000 mV, expected 50.239 mV
+    A: {limited}
     A: restore refused: flagged as current-limited
     A: restore refused: calibration expired
     A: reading rejected: flagged as current-limited
 
     """
-  with_tool(() => {
-    expect run_command("", input: input) == CommandResult { exit_code: 1, stdout }
-  })
+  expect run_steps(input) == CommandResult { exit_code: 1, stdout }
 }
 
-test "a cell whose check was refused for its output in air isn't restored" with scenarios {
+test "a cell whose check was refused for its output in air isn't restored" {
   input = """
     cell A --air 9.01 --rated-min 9
     calibrate A
@@ -823,13 +769,10 @@ test "a cell whose check was refused for its output in air isn't restored" with 
     A: 20 days old, drift 0.2%, limit 30.000 mV, not calibrated
 
     """
-  with_tool(() => {
-    expect run_command("", input: input) == CommandResult { exit_code: 1, stdout }
-  })
+  expect run_steps(input) == CommandResult { exit_code: 1, stdout }
 }
 
-test "no output in air bars restore until a fresh pass, whatever is refused in between"
-    with scenarios {
+test "no output in air bars restore until a fresh pass, whatever is refused in between" {
   input = """
     cell A --rated-min 0
     calibrate A
@@ -848,24 +791,22 @@ test "no output in air bars restore until a fresh pass, whatever is refused in b
     """
   stdout = """
     A: {sound}
-    A: calibration refused: the pot would give 793.512 mV, above the rated 130.000 mV
+    A: {pot_too_high}
     A: calibration refused: no output in air
     A: restore refused: bad output since its last pass
-    A: calibration refused: the pot would give 793.512 mV, above the rated 130.000 mV
+    A: {pot_too_high}
     A: restore refused: bad output since its last pass
     A: reading rejected: not calibrated
     A: {sound}
-    A: calibration refused: the pot would give 793.512 mV, above the rated 130.000 mV
+    A: {pot_too_high}
     A: restored: calibrated at 10.500 mV in air and 50.239 mV in oxygen
     A: 699 mbar (34.716 mV)
 
     """
-  with_tool(() => {
-    expect run_command("", input: input) == CommandResult { exit_code: 1, stdout }
-  })
+  expect run_steps(input) == CommandResult { exit_code: 1, stdout }
 }
 
-test "a bad output in the pot bars restore, and one in a reading doesn't" with scenarios {
+test "a bad output in the pot bars restore, and one in a reading doesn't" {
   input = """
     cell A --rated-max 79.343
     cell B
@@ -887,12 +828,10 @@ test "a bad output in the pot bars restore, and one in a reading doesn't" with s
     B: restored: calibrated at 7.255 mV in air and 34.716 mV in oxygen
 
     """
-  with_tool(() => {
-    expect run_command("--ambient 700", input: input) == CommandResult { exit_code: 1, stdout }
-  })
+  expect run_steps(input, options: "--ambient 700") == CommandResult { exit_code: 1, stdout }
 }
 
-test "a bad output is the reason for refusing restore only if there's no other" with scenarios {
+test "a bad output is the reason for refusing restore only if there's no other" {
   input = """
     cell A --limit 0.5
     calibrate A
@@ -916,19 +855,17 @@ test "a bad output is the reason for refusing restore only if there's no other" 
     A: restore refused: nothing to restore
     A: {sound}
     A: calibration refused: 0.500 mV is outside the rated 1.000 to 130.000 mV
-    A: CURRENT-LIMITED: air 10.500 mV, oxygen 40.000 mV, expected 50.239 mV
+    A: {limited}
     A: restore refused: flagged as current-limited
     A: {sound}
     A: calibration refused: 0.500 mV is outside the rated 1.000 to 130.000 mV
     A: restore refused: calibration expired
 
     """
-  with_tool(() => {
-    expect run_command("", input: input) == CommandResult { exit_code: 1, stdout }
-  })
+  expect run_steps(input) == CommandResult { exit_code: 1, stdout }
 }
 
-test "curing a cell that gave a bad output doesn't let it be restored" with scenarios {
+test "curing a cell that gave a bad output doesn't let it be restored" {
   input = """
     cell A
     calibrate A --pot 1600
@@ -953,19 +890,15 @@ test "curing a cell that gave a bad output doesn't let it be restored" with scen
     A: 0 days old, drift 0%, limit 120.000 mV, not calibrated
 
     """
-  with_tool(() => {
-    expect run_command("--ambient 850", input: input) == CommandResult { exit_code: 1, stdout }
-  })
+  expect run_steps(input, options: "--ambient 850") == CommandResult { exit_code: 1, stdout }
 }
 
-test "a refused restore is enough to exit with 1" with scenarios {
-  with_tool(() => {
-    expect run_command("", input: "cell A\nrestore A\n")
-      == CommandResult { exit_code: 1, stdout: "A: restore refused: nothing to restore\n" }
-  })
+test "a refused restore is enough to exit with 1" {
+  expect run_steps("cell A\nrestore A\n")
+    == CommandResult { exit_code: 1, stdout: "A: restore refused: nothing to restore\n" }
 }
 
-test "every step needs a cell that exists" with scenarios {
+test "every step needs a cell that exists" {
   step = each(
     "calibrate B",
     "calibrate B --pot 1600",
@@ -975,24 +908,20 @@ test "every step needs a cell that exists" with scenarios {
     "status B",
     "restore B",
   )
-  with_tool(() => {
-    expect run_command("", input: "cell A\n{step}")
-      == CommandResult { exit_code: 2, stderr: "o2cell: line 2: there's no cell named B\n" }
-  })
+  expect run_steps("cell A\n{step}")
+    == CommandResult { exit_code: 2, stderr: "o2cell: line 2: there's no cell named B\n" }
 }
 
-test "the margin and the ambient pressure can be set" with scenarios {
+test "the margin and the ambient pressure can be set" {
   worn = "cell A --limit 49\ncalibrate A\n"
-  with_tool(() => {
-    expect run_command("--margin 2.47", input: worn).exit_code == 0
-    expect run_command("--margin 2.46", input: worn).exit_code == 1
-    expect run_command("--ambient 800", input: "cell A\ncalibrate A\nread A 700\n").stdout
-      == "A: calibrated: air 8.292 mV, oxygen 39.675 mV, expected 39.674 mV\n"
-        + "A: 699 mbar (34.716 mV)\n"
-  })
+  expect run_steps(worn, options: "--margin 2.47").exit_code == 0
+  expect run_steps(worn, options: "--margin 2.46").exit_code == 1
+  expect run_steps("cell A\ncalibrate A\nread A 700\n", options: "--ambient 800").stdout
+    == "A: calibrated: air 8.292 mV, oxygen 39.675 mV, expected 39.674 mV\n"
+      + "A: 699 mbar (34.716 mV)\n"
 }
 
-test "an output that's out of range or missing is refused, and the run goes on" with scenarios {
+test "an output that's out of range or missing is refused, and the run goes on" {
   input = """
     cell A --rated-max 50
     cell B --rated-min 0 --air 0
@@ -1009,16 +938,14 @@ test "an output that's out of range or missing is refused, and the run goes on" 
     C: reading rejected: 133.905 mV is outside the rated 1.000 to 130.000 mV
 
     """
-  with_tool(() => {
-    expect run_command("", input: input) == CommandResult { exit_code: 1, stdout }
-  })
+  expect run_steps(input) == CommandResult { exit_code: 1, stdout }
 }
 
-test "a mistake is reported by its line, and changes nothing" with scenarios {
+test "a mistake is reported by its line, and changes nothing" {
   input =
     concat(["cell A --limit 40\ncalibrate A\ncell A\nread B 5\nread A\n", [0xff], "\nread A 500"])
   stdout = """
-    A: CURRENT-LIMITED: air 10.500 mV, oxygen 40.000 mV, expected 50.239 mV
+    A: {limited}
     A: reading rejected: flagged as current-limited
 
     """
@@ -1029,24 +956,19 @@ test "a mistake is reported by its line, and changes nothing" with scenarios {
     o2cell: line 6: it isn't UTF-8
 
     """
-  with_tool(() => {
-    expect run_command("", input: input) == CommandResult { exit_code: 2, stdout, stderr }
-  })
+  expect run_steps(input) == CommandResult { exit_code: 2, stdout, stderr }
 }
 
-test "a name that's in use ends a run of a FILE, but not of standard input" with scenarios {
+test "a name that's in use ends a run of a FILE, but not of standard input" {
   input = "cell A\ncalibrate A\ncell A --limit 40\ncalibrate A\nread A 700\n"
   stderr = "o2cell: line 3: there's already a cell named A\n"
-  with_tool(() => {
-    write_file("steps", input)
-    expect run_command("steps") == CommandResult { exit_code: 2, stdout: "A: {sound}\n", stderr }
+  expect run_file(input) == CommandResult { exit_code: 2, stdout: "A: {sound}\n", stderr }
 
-    stdout = "A: {sound}\nA: {sound}\nA: 699 mbar (34.716 mV)\n"
-    expect run_command("", input: input) == CommandResult { exit_code: 2, stdout, stderr }
-  })
+  stdout = "A: {sound}\nA: {sound}\nA: 699 mbar (34.716 mV)\n"
+  expect run_steps(input) == CommandResult { exit_code: 2, stdout, stderr }
 }
 
-test "a FILE goes on past flags and refusals, as far as its first mistake" with scenarios {
+test "a FILE goes on past flags and refusals, as far as its first mistake" {
   input = """
     cell A
     cell B --limit 40
@@ -1059,19 +981,16 @@ test "a FILE goes on past flags and refusals, as far as its first mistake" with 
     read A 1600
     """
   stdout = """
-    B: CURRENT-LIMITED: air 10.500 mV, oxygen 40.000 mV, expected 50.239 mV
+    B: {limited}
     B: reading rejected: flagged as current-limited
     B: restore refused: nothing to restore
     A: {sound}
     A: 699 mbar (34.716 mV)
 
     """
-  with_tool(() => {
-    write_file("steps", input)
-    result = run_command("steps")
-    expect result.stdout == stdout
-    expect result.exit_code == 2 and result.stderr.starts_with("o2cell: line 8: ")
-  })
+  result = run_file(input)
+  expect result.stdout == stdout
+  expect result.exit_code == 2 and result.stderr.starts_with("o2cell: line 8: ")
 }
 
 // One of each kind of mistake, for a bench that has just the cell A.
@@ -1088,19 +1007,16 @@ const mistakes: List<List<u8>> = [
   "calibrate A --pot 1013",
 ]
 
-test "a FILE is answered as if it ended at its first mistake, of whatever kind" with scenarios {
+test "a FILE is answered as if it ended at its first mistake, of whatever kind" {
   // None of these is a mistake.
   earlier = each("", "# a note", "help", "help cell", "restore A", "read A 5000")
   mistake = each(mistakes)
   start = concat(["cell A\n{earlier}\ncalibrate A\n", mistake, "\n"])
-  with_tool(() => {
-    expected = run_command("", input: start)
-    expect expected.exit_code == 2 and expected.stderr.starts_with("o2cell: line 4: ")
-    expect expected.stdout.ends_with("A: {sound}\n")
+  expected = run_steps(start)
+  expect expected.exit_code == 2 and expected.stderr.starts_with("o2cell: line 4: ")
+  expect expected.stdout.ends_with("A: {sound}\n")
 
-    write_file("steps", concat([start, "read A 700\nhelp\nstatus C\n"]))
-    expect run_command("steps") == expected
-  })
+  expect run_file(concat([start, "read A 700\nhelp\nstatus C\n"])) == expected
 }
 
 // The comments make this too long to be read all at once.
@@ -1126,8 +1042,7 @@ fn run_and_change(operation: Int, change: concurrent fn()) -> (CommandResult, Te
 
 const file_operations = 30
 
-test "whenever a FILE changes, its versions aren't mixed and no step is dropped quietly"
-    with scenarios {
+test "whenever a FILE changes, its versions aren't mixed and no step is dropped quietly" {
   later = each<Text>(
     long_file + "status A\n",
     "#\n" + long_file,
@@ -1168,7 +1083,7 @@ test "whenever a FILE changes, its versions aren't mixed and no step is dropped 
   })
 }
 
-test "deleting a FILE once it's open changes nothing" with scenarios {
+test "deleting a FILE once it's open changes nothing" {
   operation = each(2..=file_operations)
   with_tool(() => {
     (result, _) = run_and_change(
@@ -1180,17 +1095,15 @@ test "deleting a FILE once it's open changes nothing" with scenarios {
 }
 
 // On a terminal, this name would show as "A: calibrated", and hide the rest of its line.
-test "a name that could hide a cell's flag is refused" with scenarios {
+test "a name that could hide a cell's flag is refused" {
   name = "A:\u{1b}[Ccalibrated\u{1b}[8m"
   stderr = """
     o2cell: line 1: NAME: can't have a control character
     o2cell: line 2: NAME: can't have a control character
 
     """
-  with_tool(() => {
-    expect run_command("", input: "cell {name} --limit 40\ncalibrate {name}\n")
-      == CommandResult { exit_code: 2, stderr }
-  })
+  expect run_steps("cell {name} --limit 40\ncalibrate {name}\n")
+    == CommandResult { exit_code: 2, stderr }
 }
 
 // Each kind of character that acts on a terminal, and then some that only look odd.
@@ -1208,8 +1121,7 @@ const odd_characters: List<Text> = [
   ":",
 ]
 
-test "whatever is typed, nothing that's printed can act on a terminal" (drawn: Text)
-    with scenarios {
+test "whatever is typed, nothing that's printed can act on a terminal" (drawn: Text) {
   var input = ""
   for odd in odd_characters {
     word = "A{odd}{drawn}"
@@ -1218,23 +1130,19 @@ test "whatever is typed, nothing that's printed can act on a terminal" (drawn: T
     }
   }
 
-  with_tool(() => {
-    result = run_command("", input: input)
-    for printed in [result.stdout, result.stderr] {
-      expect printed.chars.all(c => c == '\n' or not c.is_unsafe_to_print())
-    }
+  result = run_steps(input)
+  for printed in [result.stdout, result.stderr] {
+    expect printed.chars.all(c => c == '\n' or not c.is_unsafe_to_print())
+  }
 
-    // Refusing every name wouldn't do.
-    if drawn.is_empty() { expect result.stdout.contains("Aé: {sound}") }
-  })
+  // Refusing every name wouldn't do.
+  if drawn.is_empty() { expect result.stdout.contains("Aé: {sound}") }
 }
 
-test "steps after a comment aren't skipped quietly when lines end with CR alone" with scenarios {
+test "steps after a comment aren't skipped quietly when lines end with CR alone" {
   stderr = "o2cell: line 1: it has a line break that isn't LF or CR LF\n"
-  with_tool(() => {
-    expect run_command("", input: "# today\rcell A --limit 40\rcalibrate A\r")
-      == CommandResult { exit_code: 2, stderr }
-  })
+  expect run_steps("# today\rcell A --limit 40\rcalibrate A\r")
+    == CommandResult { exit_code: 2, stderr }
 }
 
 table Content    | line: Str {
@@ -1264,78 +1172,67 @@ fn expect_no_step_is_lost(lines: [(Content, LineEnd)]) {
     with_lf.add("{content.line}\n")
   }
 
-  with_tool(() => {
-    result = run_command("", input: input)
-    if result != run_command("", input: with_lf) {
-      expect result.exit_code == 2 and result.stderr.starts_with("o2cell: line ")
-      expect lines.any(((_, end)) => not end.is_usual)
-    }
-  })
+  result = run_steps(input)
+  if result != run_steps(with_lf) {
+    expect result.exit_code == 2 and result.stderr.starts_with("o2cell: line ")
+    expect lines.any(((_, end)) => not end.is_usual)
+  }
 }
 
-test "however a line ends, the next step is taken or a mistake is reported" with scenarios {
+test "however a line ends, the next step is taken or a mistake is reported" {
   expect_no_step_is_lost([(each(Content.all), each(LineEnd.all)), (:step, :lf)])
 }
 
-test "no mix of line endings loses a step quietly" (lines: List<(Content, LineEnd)>)
-    with scenarios {
+test "no mix of line endings loses a step quietly" (lines: List<(Content, LineEnd)>) {
   expect_no_step_is_lost(lines)
 }
 
-test "a FILE is split into the same lines as standard input" with scenarios {
+test "a FILE is split into the same lines as standard input" {
   start = each("", "\u{feff}")
   end = each(LineEnd.all).characters
   ending = each<Text>("status A", "status A\r", "status A{end}", "\u{feff}status A")
   lines = Content.all.map(content => "{content.line}{end}").join("")
   input = "{start}cell A{end}{lines}{ending}"
-  with_tool(() => {
-    write_file("steps", input)
-    expect run_command("steps") == run_command("", input: input)
-  })
+  expect run_file(input) == run_steps(input)
 }
 
-test "help lists the steps, or one step's options" with scenarios {
-  with_tool(() => {
-    result = run_command("", input: "help\nhelp cell\nhelp calibrate\n")
-    expect result is CommandResult { exit_code: 0, stderr: "", .. }
-    expect result.stdout.contains("calibrate") and result.stdout.contains("--rated-max MV")
-    expect result.stdout.contains("--pot MBAR") and result.stdout.contains("restore")
-  })
+test "help lists the steps, or one step's options" {
+  result = run_steps("help\nhelp cell\nhelp calibrate\n")
+  expect result is CommandResult { exit_code: 0, stderr: "", .. }
+  expect result.stdout.contains("calibrate") and result.stdout.contains("--rated-max MV")
+  expect result.stdout.contains("--pot MBAR") and result.stdout.contains("restore")
 }
 
-test "a wrong command line runs nothing" with scenarios {
-  with_tool(() => {
-    expect run_command("x")
-      == CommandResult { exit_code: 2, stderr: "o2cell: \"x\": no such file or folder\n" }
-    for option in ["--margin 50.01", "--margin -1", "--ambient 0"] {
-      expect run_command("{option} steps") is CommandResult { exit_code: 2, stdout: "", .. }
-    }
-  })
+test "a wrong command line runs nothing" {
+  expect run_steps("", options: "x")
+    == CommandResult { exit_code: 2, stderr: "o2cell: \"x\": no such file or folder\n" }
+  for option in ["--margin 50.01", "--margin -1", "--ambient 0"] {
+    expect run_file(calibrate_a, options: option) is CommandResult { exit_code: 2, stdout: "", .. }
+  }
 }
 
-test "a pressure that no workshop has is a wrong option" with scenarios {
+test "a pressure that no workshop has is a wrong option" {
   ambient = each(101, 499)
-  with_tool(() => {
-    result =
-      run_command("--ambient {ambient}", input: "cell A --limit 10\ncalibrate A\nread A 1300\n")
-    expect result is CommandResult { exit_code: 2, stdout: "", .. }
-    expect result.stderr.contains("--ambient")
-    expect help_for("--ambient MBAR").ends_with("(500 to 100000) (1013 by default)")
-  })
+  result =
+    run_steps("cell A --limit 10\ncalibrate A\nread A 1300\n", options: "--ambient {ambient}")
+  expect result is CommandResult { exit_code: 2, stdout: "", .. }
+  expect result.stderr.contains("--ambient")
+  expect help_for("--ambient MBAR").ends_with("(500 to 100000) (1013 by default)")
 }
 
-test "each step is answered as it's typed" with scenarios {
+test "each step is answered as it's typed" {
   with_tool(() => {
     process = start_command("")
-    process.type_text("cell A\ncalibrate A\n")
+    process.type_text(calibrate_a)
     expect becomes_true(1s, () => process.stdout() == "A: {sound}\n")
     process.close_input()
     expect process.wait_for_exit(1m) == 0
   })
 }
 
-test "a reader that goes away ends the tool with 141" with scenarios {
+test "a reader that goes away ends the tool with 141" {
   with_tool(() => {
+    write_file("steps", calibrate_a)
     process = start_command("steps")
     process.close_output()
     expect process.wait_for_exit(1m) == 141
@@ -1346,18 +1243,10 @@ fn expect_plain_answers(settings: Settings, session: [(Name, Action)], is_file: 
   input = session.map(((name, action)) => action.line(name)).join("\n")
   expected = run_plainly(settings, session, is_file)
   options = "--ambient {settings.ambient} --margin {settings.margin} --valid {settings.valid_days}"
-  with_tool(() => {
-    if is_file { write_file("steps", input) }
-    result = if is_file {
-      run_command("{options} steps")
-    } else {
-      run_command(options, input: input)
-    }
-
-    expect result.stdout == expected.stdout
-    expect result.stderr == expected.stderr
-    expect result.exit_code == expected.exit_code
-  })
+  result = if is_file { run_file(input, options) } else { run_steps(input, options) }
+  expect result.stdout == expected.stdout
+  expect result.stderr == expected.stderr
+  expect result.exit_code == expected.exit_code
 }
 
 test "any history of several cells gives the plain version's answers" (
@@ -1365,7 +1254,7 @@ test "any history of several cells gives the plain version's answers" (
   first: (Strength, Rating),
   second: (Strength, Rating),
   drawn: List<(Name, Action)>,
-) with scenarios {
+) {
   // Cell a starts with a check and b without one, and c is there only if a drawn step adds it.
   var session: List<(Name, Action)> = [
     (:a, :add(first.0, first.1)),
@@ -1379,7 +1268,7 @@ test "any history of several cells gives the plain version's answers" (
 }
 
 // A drawn history seldom has three checks of one cell, with the right change before each.
-test "any check after any other gives the plain version's answers" with scenarios {
+test "any check after any other gives the plain version's answers" {
   settings = each(Settings.all)
   add = Action.add(each(Strength.all), each(Rating.all))
   var session: List<(Name, Action)> = [(:a, add), (:b, :add(:typical, :usual)), (:b, :calibrate)]
@@ -1400,7 +1289,7 @@ test "any check after any other gives the plain version's answers" with scenario
 }
 
 // Each round ends with a pass in the highest pot, so that its flag doesn't refuse the next one.
-test "any check after one in the pot gives the plain version's answers" with scenarios {
+test "any check after one in the pot gives the plain version's answers" {
   settings = each(Settings.all)
   first = Action.calibrate_in(each(Pot.deep, Pot.highest))
   checks = Pot.all.map(pot => Action.calibrate_in(pot)) + [Action.calibrate]
@@ -1420,7 +1309,7 @@ test "any check after one in the pot gives the plain version's answers" with sce
 }
 
 // Whatever comes between two waits, only a pass of the same cell may restart its count.
-test "any step between two waits gives the plain version's answers" with scenarios {
+test "any step between two waits gives the plain version's answers" {
   settings = each(Settings.all)
   between = each<List<(Name, Action)>>(
     [(:a, :status), (:a, :read(:air)), (:a, :limit(:sound)), (:a, :add(:typical, :usual))],
@@ -1451,7 +1340,7 @@ test "any step between two waits gives the plain version's answers" with scenari
 
 // Each round starts with a pass in the highest pot, which clears any flag and is the older pass
 // that mustn't come back.
-test "restoring after any two checks gives the plain version's answers" with scenarios {
+test "restoring after any two checks gives the plain version's answers" {
   settings = each(Settings.usual, Settings.same_day, Settings.mountain)
   wait = each(Wait.no_time, Wait.month)
   checks: List<List<(Name, Action)>> = Limit.all.flat_map(
