@@ -1,4 +1,5 @@
-// These tests run the real main, with the real C model, on a simulated machine.
+// These tests run the real main, with the real C model, on a simulated machine. This file has the
+// helpers and the tests of the command line, and end_to_end/ has a file for each other subject.
 import sim
 import server/scenarios {
   CommandResult, becomes_true, main_host, run_command, start_command, write_file,
@@ -9,17 +10,17 @@ import ./plain_bench {
 
 with scenarios
 
-fn with_tool(scene: fn()) { scenarios.run(main, autostart: false, scene) }
+pub fn with_tool(scene: fn()) { scenarios.run(main, autostart: false, scene) }
 
 // Runs the command on a machine of its own, with these steps on standard input.
-fn run_steps(input: [u8], options: Str = "") -> CommandResult {
+pub fn run_steps(input: [u8], options: Str = "") -> CommandResult {
   var result = CommandResult {}
   with_tool(() => { result = run_command(options, input: input) })
   result
 }
 
 // The same, with the steps in a FILE named "steps".
-fn run_file(contents: [u8], options: Str = "") -> CommandResult {
+pub fn run_file(contents: [u8], options: Str = "") -> CommandResult {
   var result = CommandResult {}
   with_tool(() => {
     write_file("steps", contents)
@@ -29,18 +30,18 @@ fn run_file(contents: [u8], options: Str = "") -> CommandResult {
   result
 }
 
-fn help_for(option: Str) -> Text {
+pub fn help_for(option: Str) -> Text {
   help = run_steps("", options: "--help").stdout
   help.lines().first_where(line => line.contains(option)) else panic("the help lists every option")
 }
 
-const calibrate_a = "cell A\ncalibrate A\n"
+pub const calibrate_a = "cell A\ncalibrate A\n"
 
 // What a new, default cell answers to a check: as it is, limited to 40 mV, and with a pot of 16000.
-const sound = "calibrated: air 10.500 mV, oxygen 50.239 mV, expected 50.239 mV"
-const limited = "CURRENT-LIMITED: air 10.500 mV, oxygen 40.000 mV, expected 50.239 mV"
+pub const sound = "calibrated: air 10.500 mV, oxygen 50.239 mV, expected 50.239 mV"
+pub const limited = "CURRENT-LIMITED: air 10.500 mV, oxygen 40.000 mV, expected 50.239 mV"
 
-const pot_too_high =
+pub const pot_too_high =
   "calibration refused: the pot would give 793.512 mV, above the rated 130.000 mV"
 
 test "a sound cell is calibrated, and then read" {
@@ -50,240 +51,6 @@ test "a sound cell is calibrated, and then read" {
   }
 
   expect run_steps("") == CommandResult {}
-}
-
-test "each cell has its own standing" {
-  input = """
-    cell A
-    cell B --limit 40
-    cell C
-    calibrate A
-    calibrate B
-    read B 500
-    read C 500
-    read A 500
-    """
-  stdout = """
-    A: {sound}
-    B: {limited}
-    B: reading rejected: flagged as current-limited
-    C: reading rejected: not calibrated
-    A: 499 mbar (24.797 mV)
-
-    """
-  expect run_steps(input) == CommandResult { exit_code: 1, stdout }
-}
-
-test "a cell that wears out is flagged at its next calibration" {
-  input = """
-    cell A
-    status A
-    calibrate A
-    age A 1
-    status A
-    age A 899
-    calibrate A
-    read A 212
-    status A
-    limit A 100
-    read A 212
-    calibrate A
-    read A 212
-    """
-  stdout = """
-    A: 0 days old, drift 0%, limit 150.000 mV, not calibrated
-    A: {sound}
-    A: 1 day old, drift 0.01%, limit 149.875 mV, calibrated at 10.500 mV in air and 50.239 mV in oxygen
-    A: CURRENT-LIMITED: air 9.555 mV, oxygen 37.500 mV, expected 45.717 mV
-    A: reading rejected: flagged as current-limited
-    A: 900 days old, drift 9%, limit 37.500 mV, flagged as current-limited
-    A: reading rejected: flagged as current-limited
-    A: calibrated: air 9.555 mV, oxygen 45.717 mV, expected 45.717 mV
-    A: 211 mbar (9.567 mV)
-
-    """
-  expect run_steps(input) == CommandResult { exit_code: 1, stdout }
-}
-
-test "a reading in gas that's richer than the check is marked" {
-  input = """
-    cell A
-    age A 830
-    calibrate A
-    read A 700
-    read A 1600
-    age A 2
-    read A 1600
-    """
-  stdout = """
-    A: calibrated: air 9.628 mV, oxygen 46.069 mV, expected 46.066 mV
-    A: 699 mbar (31.834 mV)
-    A: at least 1016 mbar (46.250 mV), unchecked above 1013 mbar
-    A: at least 1011 mbar (46.000 mV), unchecked above 1013 mbar
-
-    """
-  expect run_steps(input) == CommandResult { stdout }
-}
-
-test "the mark starts at exactly 90% of the check's output, whatever the margin" {
-  margin = each(1, 5, 20)
-  input = """
-    cell A --limit 50
-    calibrate A
-    limit A 45
-    read A 1300
-    limit A 44.999
-    read A 1300
-    """
-  stdout = """
-    A: calibrated: air 10.500 mV, oxygen 50.000 mV, expected 50.239 mV
-    A: at least 907 mbar (45.000 mV), unchecked above 1013 mbar
-    A: 907 mbar (44.999 mV)
-
-    """
-  expect run_steps(input, options: "--margin {margin}") == CommandResult { stdout }
-}
-
-// 90% of 24.797 mV is 22.3173 mV, so rounding that would mark the first reading too.
-test "a sound cell is marked too, with the pressure of its calibration" {
-  input = "cell A\ncalibrate A\nread A 450\nread A 451\nread A 1300\n"
-  stdout = """
-    A: calibrated: air 5.182 mV, oxygen 24.797 mV, expected 24.794 mV
-    A: 449 mbar (22.317 mV)
-    A: at least 450 mbar (22.367 mV), unchecked above 500 mbar
-    A: at least 1299 mbar (64.472 mV), unchecked above 500 mbar
-
-    """
-  expect run_steps(input, options: "--ambient 500") == CommandResult { stdout }
-}
-
-// README.md gives this cell, and both ways to avoid its low reading.
-test "a weak cell wears past the mark at the defaults, but not with fewer valid days or a pot" {
-  worn = "cell A --air 9\nage A 902\n"
-  passed = "A: calibrated: air 8.188 mV, oxygen 37.250 mV, expected 39.177 mV\n"
-  expect run_steps("{worn}calibrate A\nage A 30\nread A 1600\n")
-    == CommandResult { stdout: "{passed}A: 866 mbar (33.500 mV)\n" }
-
-  input = "{worn}calibrate A\nage A 29\nread A 1600\nage A 1\nread A 1600\n"
-  expect run_steps(input, options: "--valid 29").stdout
-    == "{passed}A: at least 869 mbar (33.625 mV), unchecked above 1013 mbar\n"
-      + "A: reading rejected: calibration expired\n"
-
-  expect run_steps("{worn}calibrate A --pot 1600\n").stdout.contains("CURRENT-LIMITED")
-}
-
-test "at the default wear and days, only an output under 37.5 mV can wear past the mark" {
-  (limit, reading) = each<(Str, Str)>(
-    ("37.5", "at least 893 mbar (33.750 mV), unchecked above 1013 mbar"),
-    ("37.499", "893 mbar (33.749 mV)"),
-  )
-
-  input = "cell A --air 8 --limit {limit}\ncalibrate A\nage A 30\nread A 1600\n"
-  result = run_steps(input)
-  expect result.exit_code == 0 and result.stdout.ends_with("\nA: {reading}\n")
-}
-
-test "an old calibration gives no reading, and a flag outlasts it" {
-  input = """
-    cell A
-    calibrate A
-    age A 1000
-    read A 1300
-    calibrate A
-    age A 1000
-    read A 1300
-    status A
-    """
-  stdout = """
-    A: {sound}
-    A: reading rejected: calibration expired
-    A: CURRENT-LIMITED: air 9.450 mV, oxygen 25.000 mV, expected 45.215 mV
-    A: reading rejected: flagged as current-limited
-    A: 2,000 days old, drift 20%, limit 0.000 mV, flagged as current-limited
-
-    """
-  expect run_steps(input) == CommandResult { exit_code: 1, stdout }
-}
-
-test "a calibration lasts for 30 of its own cell's days, from when it passed" {
-  input = """
-    cell A
-    cell B
-    age A 100
-    calibrate A
-    calibrate B
-    age A 20
-    age A 10
-    read A 700
-    age A 1
-    read A 700
-    read A 5000
-    status A
-    read B 700
-    calibrate A
-    age A 30
-    read A 700
-    """
-  stdout = """
-    A: calibrated: air 10.395 mV, oxygen 49.736 mV, expected 49.736 mV
-    B: {sound}
-    A: 697 mbar (34.264 mV)
-    A: reading rejected: calibration expired
-    A: reading rejected: calibration expired
-    A: 131 days old, drift 1.31%, limit 133.625 mV, calibration expired
-    B: 699 mbar (34.716 mV)
-    A: calibrated: air 10.362 mV, oxygen 49.581 mV, expected 49.578 mV
-    A: 697 mbar (34.157 mV)
-
-    """
-  expect run_steps(input) == CommandResult { exit_code: 1, stdout }
-}
-
-test "with --valid 0, one day expires a calibration, and status alone exits with 0" {
-  input = "cell A\ncalibrate A\nage A 0\nread A 700\nage A 1\nstatus A\n"
-  stdout = """
-    A: {sound}
-    A: 699 mbar (34.716 mV)
-    A: 1 day old, drift 0.01%, limit 149.875 mV, calibration expired
-
-    """
-  expect run_steps(input, options: "--valid 0") == CommandResult { stdout }
-}
-
-test "a cell that has no calibration, or had it withdrawn, doesn't expire" {
-  input = """
-    cell A
-    cell B
-    calibrate A
-    age A 8
-    age B 8
-    read B 700
-    limit A 0.5
-    read A 700
-    calibrate A
-    read A 700
-    status A
-    """
-  stdout = """
-    A: {sound}
-    B: reading rejected: not calibrated
-    A: reading rejected: calibration expired
-    A: calibration refused: 0.500 mV is outside the rated 1.000 to 130.000 mV
-    A: reading rejected: not calibrated
-    A: 8 days old, drift 0.08%, limit 0.500 mV, not calibrated
-
-    """
-  expect run_steps(input, options: "--valid 7") == CommandResult { exit_code: 1, stdout }
-}
-
-test "--valid takes only a whole number from 0 to 100,000, as the help says" {
-  for days in ["-1", "100001", "1.5", "30d", "1e3", "month", "18446744073709551646"] {
-    result = run_file(calibrate_a, options: "--valid {days}")
-    expect result is CommandResult { exit_code: 2, stdout: "", .. }
-    expect result.stderr.contains("--valid")
-  }
-
-  expect help_for("--valid DAYS").ends_with("(0 to 100000) (30 by default)")
 }
 
 test "a pass in the pot moves the mark, until a plain calibration replaces it" {
@@ -910,35 +677,6 @@ test "every step needs a cell that exists" {
   )
   expect run_steps("cell A\n{step}")
     == CommandResult { exit_code: 2, stderr: "o2cell: line 2: there's no cell named B\n" }
-}
-
-test "the margin and the ambient pressure can be set" {
-  worn = "cell A --limit 49\ncalibrate A\n"
-  expect run_steps(worn, options: "--margin 2.47").exit_code == 0
-  expect run_steps(worn, options: "--margin 2.46").exit_code == 1
-  expect run_steps("cell A\ncalibrate A\nread A 700\n", options: "--ambient 800").stdout
-    == "A: calibrated: air 8.292 mV, oxygen 39.675 mV, expected 39.674 mV\n"
-      + "A: 699 mbar (34.716 mV)\n"
-}
-
-test "an output that's out of range or missing is refused, and the run goes on" {
-  input = """
-    cell A --rated-max 50
-    cell B --rated-min 0 --air 0
-    cell C
-    calibrate A
-    calibrate B
-    calibrate C
-    read C 2700
-    """
-  stdout = """
-    A: calibration refused: 50.239 mV is outside the rated 1.000 to 50.000 mV
-    B: calibration refused: no output in air
-    C: {sound}
-    C: reading rejected: 133.905 mV is outside the rated 1.000 to 130.000 mV
-
-    """
-  expect run_steps(input) == CommandResult { exit_code: 1, stdout }
 }
 
 test "a mistake is reported by its line, and changes nothing" {
