@@ -272,12 +272,17 @@ test "a cell whose check was refused for its output in air isn't restored" {
   expect run_steps(input) == CommandResult { exit_code: 1, stdout }
 }
 
-test "no output in air bars restore until a fresh pass, whatever is refused in between" {
+test "a bad output in air bars restore until a fresh pass, whatever is refused in between" {
+  (limit, rated_min, reason) = each<(Str, Int, Str)>(
+    ("0", 0, "no output in air"),
+    ("0.5", 1, "0.500 mV is outside the rated 1.000 to 130.000 mV"),
+  )
+
   input = """
-    cell A --rated-min 0
+    cell A --rated-min {rated_min}
     calibrate A
     calibrate A --pot 16000
-    limit A 0
+    limit A {limit}
     calibrate A
     restore A
     limit A 150
@@ -292,7 +297,7 @@ test "no output in air bars restore until a fresh pass, whatever is refused in b
   stdout = """
     A: {sound}
     A: {pot_too_high}
-    A: calibration refused: no output in air
+    A: calibration refused: {reason}
     A: restore refused: bad output since its last pass
     A: {pot_too_high}
     A: restore refused: bad output since its last pass
@@ -368,29 +373,23 @@ test "a bad output is the reason for refusing restore only if there's no other" 
 test "curing a cell that gave a bad output doesn't let it be restored" {
   input = """
     cell A
-    calibrate A --pot 1600
+    calibrate A
     limit A 0.5
     calibrate A
     limit A 120
-    restore A
-    restore A
-    calibrate A --pot 16000
     restore A
     read A 1300
     status A
     """
   stdout = """
-    A: calibrated: air 8.810 mV, oxygen 42.155 mV, expected 42.153 mV, pot 79.351 mV at 1600 mbar, expected 79.347 mV
+    A: {sound}
     A: calibration refused: 0.500 mV is outside the rated 1.000 to 130.000 mV
-    A: restore refused: bad output since its last pass
-    A: restore refused: bad output since its last pass
-    A: calibration refused: the pot would give 793.470 mV, above the rated 130.000 mV
     A: restore refused: bad output since its last pass
     A: reading rejected: not calibrated
     A: 0 days old, drift 0%, limit 120.000 mV, not calibrated
 
     """
-  expect run_steps(input, options: "--ambient 850") == CommandResult { exit_code: 1, stdout }
+  expect run_steps(input) == CommandResult { exit_code: 1, stdout }
 }
 
 test "a refused restore is enough to exit with 1" {
