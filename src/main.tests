@@ -54,6 +54,29 @@ test "help lists the steps, or one step's options" {
   expect result.stdout.contains("--pot MBAR") and result.stdout.contains("restore")
 }
 
+test "an option that's repeated takes its last value, and a name's case matters" {
+  input = """
+    cell a --limit 150 --limit 40
+    cell A --limit 40 --limit 150
+    calibrate a
+    calibrate A
+    age A 2
+    read A 700
+    age A 1
+    read A 700
+    status a
+    """
+  stdout = """
+    a: {limited}
+    A: {sound}
+    A: 699 mbar (34.709 mV)
+    A: reading rejected: calibration expired
+    a: 0 days old, drift 0%, limit 40.000 mV, flagged as current-limited
+
+    """
+  expect run_steps(input, options: "--valid 1 --valid 2") == CommandResult { exit_code: 1, stdout }
+}
+
 test "a wrong command line runs nothing" {
   expect run_steps("", options: "x")
     == CommandResult { exit_code: 2, stderr: "o2cell: \"x\": no such file or folder\n" }

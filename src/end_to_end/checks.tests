@@ -85,3 +85,83 @@ test "an output that's out of range or missing is refused, and the run goes on" 
     """
   expect run_steps(input) == CommandResult { exit_code: 1, stdout }
 }
+
+test "a cell is flagged a microvolt past the margin, and one that passes reads true" {
+  input = """
+    cell A --limit 47.728
+    cell B --limit 47.727
+    calibrate A
+    calibrate B
+    limit A 150
+    read A 700
+    read B 700
+    """
+  stdout = """
+    A: calibrated: air 10.500 mV, oxygen 47.728 mV, expected 50.239 mV
+    B: CURRENT-LIMITED: air 10.500 mV, oxygen 47.727 mV, expected 50.239 mV
+    A: 699 mbar (34.716 mV)
+    B: reading rejected: flagged as current-limited
+
+    """
+  expect run_steps(input) == CommandResult { exit_code: 1, stdout }
+}
+
+test "--margin 0 flags a sound cell whose output was cut to just under its line" {
+  input = """
+    cell A
+    cell B --air 10.45
+    calibrate A
+    calibrate B
+    read B 700
+    """
+  stdout = """
+    A: CURRENT-LIMITED: air 10.500 mV, oxygen 50.239 mV, expected 50.239 mV
+    B: calibrated: air 10.450 mV, oxygen 50.000 mV, expected 50.000 mV
+    B: 699 mbar (34.550 mV)
+
+    """
+  expect run_steps(input, options: "--margin 0") == CommandResult { exit_code: 1, stdout }
+}
+
+test "a reading is rejected just past either end of the rated range" {
+  input = """
+    cell A
+    calibrate A
+    read A 20
+    read A 21
+    read A 2621
+    read A 2622
+    read A 700
+    """
+  stdout = """
+    A: {sound}
+    A: reading rejected: 0.991 mV is outside the rated 1.000 to 130.000 mV
+    A: 20 mbar (1.041 mV)
+    A: at least 2620 mbar (129.987 mV), unchecked above 1013 mbar
+    A: reading rejected: 130.036 mV is outside the rated 1.000 to 130.000 mV
+    A: 699 mbar (34.716 mV)
+
+    """
+  expect run_steps(input) == CommandResult { exit_code: 1, stdout }
+}
+
+test "a flagged cell passes with no cure once its line has drifted down far enough" {
+  input = """
+    cell A --wear 0 --limit 45 --drift 0.1
+    calibrate A
+    age A 60
+    read A 700
+    calibrate A
+    read A 700
+    read A 1300
+    """
+  stdout = """
+    A: CURRENT-LIMITED: air 10.500 mV, oxygen 45.000 mV, expected 50.239 mV
+    A: reading rejected: flagged as current-limited
+    A: calibrated: air 9.870 mV, oxygen 45.000 mV, expected 47.224 mV
+    A: 699 mbar (32.633 mV)
+    A: at least 965 mbar (45.000 mV), unchecked above 1013 mbar
+
+    """
+  expect run_steps(input) == CommandResult { exit_code: 1, stdout }
+}

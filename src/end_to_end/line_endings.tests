@@ -1,6 +1,6 @@
 // Splitting the input into lines, so that no step is lost.
 import server/scenarios { CommandResult }
-import ../main { run_file, run_steps }
+import ../main { run_file, run_steps, sound }
 
 with scenarios
 
@@ -8,6 +8,19 @@ test "steps after a comment aren't skipped quietly when lines end with CR alone"
   stderr = "o2cell: line 1: it has a line break that isn't LF or CR LF\n"
   expect run_steps("# today\rcell A --limit 40\rcalibrate A\r")
     == CommandResult { exit_code: 2, stderr }
+}
+
+test "a line that has a stray break in its comment isn't carried out, even in part" {
+  stdout = "A: 0 days old, drift 0%, limit 150.000 mV, not calibrated\n"
+  stderr = "o2cell: line 2: it has a line break that isn't LF or CR LF\n"
+  expect run_steps("cell A\nage A 10 # then\rage A 900\nstatus A\n")
+    == CommandResult { exit_code: 2, stdout, stderr }
+}
+
+test "a FILE can have a byte order mark, CR LF, blank lines, comments and no last line ending" {
+  contents = "\u{feff}# Bench 2\r\n\r\ncell A#1 # --limit 40\r\n \t\r\ncalibrate A#1\r\n"
+    + "#read A#1 1300\r\nread A#1 700"
+  expect run_file(contents) == CommandResult { stdout: "A#1: {sound}\nA#1: 699 mbar (34.716 mV)\n" }
 }
 
 table Content    | line: Str {

@@ -70,6 +70,32 @@ test "a FILE goes on past flags and refusals, as far as its first mistake" {
   expect result.exit_code == 2 and result.stderr.starts_with("o2cell: line 8: ")
 }
 
+test "a FILE goes on past help, and ends at a number that would have to be rounded" {
+  input = """
+    help
+    cell A --air 9.001
+    calibrate A
+    limit A 40.0001
+    read A 700
+    """
+  stdout = """
+    usage: step COMMAND
+      cell NAME              put a new cell on the bench
+      calibrate NAME         expose it to air, and then to pure oxygen
+      restore NAME           put back the calibration from its last pass
+      read NAME MILLIBAR     read it in a gas that has this much oxygen
+      age NAME DAYS          let time pass for it
+      limit NAME MILLIVOLTS  set the most that it can give now
+      status NAME            show its age, drift, limit and calibration
+      -h, --help
+    A: calibrated: air 9.001 mV, oxygen 43.066 mV, expected 43.066 mV
+
+    """
+  result = run_file(input)
+  expect result.stdout == stdout
+  expect result.exit_code == 2 and result.stderr.starts_with("o2cell: line 4: ")
+}
+
 // One of each kind of mistake, for a bench that has just the cell A.
 const mistakes: List<List<u8>> = [
   [0xff],
