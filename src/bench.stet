@@ -1,7 +1,7 @@
 // The cells of one run. Each step is carried out here, and its answer is printed.
 import io
 import ./calibration { Check, Margin }
-import ./cell { Cell, PotRefusal, Reading, Rejection, keeps_failed_pot }
+import ./cell { Cell, PotRefusal, Reading, Rejection, had_bad_output, keeps_failed_pot }
 import ./model { Model, OutOfRange, RatedRange }
 import ./steps { NewCell, Step }
 import ./units { Ambient, Days, Millibar, Millivolts, Pot }
@@ -89,8 +89,7 @@ pub fn Bench.run(edit self, step: Step) -> Ending fails Mistake {
   // other step records one or forgets it.
   claim every name, now in @cells {
     now.gave_bad_output == match step {
-      :calibrate(named, _) if succeeds and named == name => Model.measure failed
-        or Model.measure(oxygen: @ambient * 209) returned 0
+      :calibrate(named, _) if succeeds and named == name => had_bad_output(@ambient)
         or ((old @cells)[name].gave_bad_output and now.written is not :calibrated(_))
       else => (old @cells).get(name) is some(was) and was.gave_bad_output
     }

@@ -4,7 +4,9 @@ import ./calibration {
   is_short_in_pot, is_supported, is_unchecked, never_overstates, partial_pressure, was_on_line,
 }
 import ./model { Condition, Model, OutOfRange, RatedRange, Sensor, Standing, Traits }
-import ./units { Ambient, Days, Millibar, Millivolts, Pot, air_oxygen_per_mille }
+import ./units {
+  Ambient, Days, Millibar, Millivolts, Pot, air_oxygen_per_mille, pure_oxygen_per_mille,
+}
 
 // The sensor is private, so that no other module can measure it or change its standing.
 pub type Cell {
@@ -108,124 +110,66 @@ pub fn Cell.calibrate(edit self, ambient: Ambient, margin: Margin, pot: Pot? = n
     fails OutOfRange | PotRefusal {
   proved require if pot is some(pressure) { pressure > ambient }
 
-  // The check holds what the model gave in each gas, and both outputs are in the rated range.
-  claim if succeeds {
-    result.check.ambient == ambient
-      and Model.measure(oxygen: ambient * 209) returned result.check.air
-      and Model.measure(oxygen: ambient * 1000) returned result.check.oxygen
-      and is_rated(@rated, result.check.air)
-      and is_rated(@rated, result.check.oxygen)
-  }
+  spec passes = succeeds and result.verdict is :passed(_)
+  spec is_limited = succeeds and result.verdict is :current_limited
 
-  // A cell goes into the pot exactly when there's one and it has passed at ambient pressure.
-  claim if succeeds {
-    (result.check.pot is not none)
-      == (pot is not none and result.check.air > 0 and not is_short_in_oxygen(result.check, margin))
-  }
-
-  claim if succeeds and result.check.pot is some(exposure) {
-    pot == exposure.pressure
-      and Model.measure(oxygen: exposure.pressure * 1000) returned exposure.output
-      and is_rated(@rated, exposure.output)
-  }
-
-  // Nothing about the pot can save a cell from the flag that it earns at ambient pressure.
-  claim every Model.measure(_, thin, _) returned air {
-    every Model.measure(_, pure, _) returned oxygen {
-      if thin == ambient * 209
-          and pure == ambient * 1000
-          and is_short_in_oxygen(Check { air, oxygen, ambient }, margin) {
-        succeeds and result.verdict is :current_limited and result.check.pot is none
-      }
-    }
-  }
-
-  // No cell is passed or condemned in a pot where its line is above the rated maximum, and that's
-  // the only pot that's too high.
-  claim if succeeds and result.check.pot is some(exposure) {
-    not is_above_rated(@rated, result.check.air, ambient, exposure.pressure)
-  }
-
-  claim if fails PotRefusal.too_high(_) {
-    pot is some(pressure)
-      and any Model.measure(_, oxygen, _) returned air {
-        oxygen == ambient * 209 and is_above_rated(@rated, air, ambient, pressure)
-      }
-  }
-
-  // A check is too low exactly when the cell has failed a higher pot. It then does nothing at all.
-  claim (fails PotRefusal.too_low(_))
-    == (old @written is :flagged(some(failed)) and if pot is some(pressure) { pressure < failed })
+  // 1. No gentler check. One that's gentler than a pot which the cell has failed does nothing.
+  claim (fails PotRefusal.too_low(_)) == has_failed_higher_pot(old @written, pot)
   claim if fails PotRefusal.too_low(_) {
     Model.measure never called and Model.withdraw_calibration never called
   }
 
-  // An output is out of range only if the model refuses it, by this cell's own rated range.
-  claim (fails OutOfRange) == (Model.measure failed)
-  claim before Model.measure(_, _, rated) { rated == old @rated }
-
-  // The old calibration is withdrawn before anything is measured, and never after the new one is
-  // in.
+  // 2. Withdrawal. The old calibration goes before any gas, and never after the new one is in.
   claim before Model.measure(_, _, _) { Model.withdraw_calibration returned _ }
   claim before Model.withdraw_calibration(_) { Model.write_calibration never called }
 
-  // A calibration is written exactly when the check passes, and a flag when it's current-limited.
-  claim if succeeds { result.verdict == result.check.judge(margin) }
-  claim (Model.write_calibration called) == (succeeds and result.verdict is :passed(_))
-  claim (Model.flag called) == (succeeds and result.verdict is :current_limited)
+  // 3. Outputs. The check holds what the model gave in each gas. An output is out of range exactly
+  // when the model refuses it, by this cell's own rated range.
   claim if succeeds {
-    every Model.write_calibration(_, written) returned _ { written == result.check }
+    result.check.ambient == ambient and was_measured(result.check, @rated)
   }
 
-  // A cell is left calibrated only by passing this check, which is also all that clears a flag.
-  claim if succeeds and result.verdict is :passed(passed) { @written == :calibrated(passed) }
-  claim if fails or result.verdict is :no_output {
-    if old @written is :flagged(_) { @written == old @written } else { @written is :uncalibrated }
+  claim (fails OutOfRange) == (Model.measure failed)
+  claim before Model.measure(_, _, rated) { rated == old @rated }
+
+  // 4. The pot. It's used exactly when the cell has passed at ambient pressure, and can't save one
+  // that hasn't. No cell is passed or flagged where its line is above the rated maximum, and that's
+  // the only pot that's too high.
+  claim if succeeds {
+    result.check.pot?.pressure == pot_to_use(result.check, margin, pot)
   }
 
-  // A failure in the pot flags it at that pressure. One at ambient keeps any pressure that it had.
-  claim if succeeds and result.verdict is :current_limited {
-    @written is :flagged(highest)
-      and Model.flag(failed_pot: highest) called
-      and match result.check.pot {
-        some(exposure) => highest == exposure.pressure
-        none => if old @written is :flagged(earlier) { highest == earlier } else { highest is none }
-      }
+  claim if fell_short_at_ambient(ambient, margin) { is_limited and result.check.pot is none }
+  claim if fails PotRefusal.too_high(_) { was_pot_too_high(ambient, pot, @rated) }
+  claim if succeeds and result.check.pot is some(used) {
+    not is_above_rated(@rated, result.check.air, ambient, used.pressure)
   }
 
-  // It never passes by skipping the pot, or with an output that's too far below the line.
-  claim if @written is :calibrated(held) {
-    held.pot?.pressure == pot
-      and not is_short_in_oxygen(held, margin)
-      and not is_short_in_pot(held, margin)
+  // 5. The verdict. The model gets this check exactly when it passes, and the cell's flag exactly
+  // when it's current-limited.
+  claim if succeeds { result.verdict == result.check.judge(margin) }
+  claim (Model.write_calibration called) == passes and (Model.flag called) == is_limited
+  claim if succeeds {
+    every Model.write_calibration(_, given) returned _ { given == result.check }
   }
 
-  // Every pass replaces the last one, and no other check does.
-  claim @last_pass
-    == if succeeds and result.verdict is :passed(_) { some(result.check) } else { old @last_pass }
+  claim if is_limited {
+    @written is :flagged(highest) and Model.flag(failed_pot: highest) called
+  }
 
-  // An output is bad if it's out of range in any gas, or there's none in air. Only a pass makes up
-  // for one.
-  claim @gave_bad_output
-    == (Model.measure failed
-      or Model.measure(oxygen: ambient * 209) returned 0
-      or (old @gave_bad_output and not (succeeds and result.verdict is :passed(_))))
+  // 6. What the cell holds afterward, field by field.
+  claim @written == standing_after(old @written, if succeeds { some(result) } else { none })
+  claim @last_pass == if passes { some(result.check) } else { old @last_pass }
+  claim @days_since_pass == if passes { 0 } else { old @days_since_pass }
+  claim @gave_bad_output == (had_bad_output(ambient) or (old @gave_bad_output and not passes))
 
-  // Only passing restarts its count of days.
-  claim @days_since_pass == if @written is :calibrated(_) { 0 } else { old @days_since_pass }
-
-  // Whatever else happens, a cell is never left with a calibration that the model wasn't just
-  // given.
+  // 7. No false pass. Only these four claims follow from others, in rules 3 to 6. They go by the
+  // calibration that's left, and are kept to catch a slip in those rules.
   claim if @written is :calibrated(held) { Model.write_calibration(calibration: held) returned _ }
-
-  // Thin gas hides wear, so no cell passes without giving its output in at least 500 mbar of
-  // oxygen.
-  claim if @written is :calibrated(held) {
-    any Model.measure(_, oxygen, _) returned output { oxygen >= 500_000 and output == held.oxygen }
-  }
-
-  // A cell that passes was on its line in air, whatever its limit. `read` relies on that.
+  claim if @written is :calibrated(held) { passed_every_gas(held, margin, pot) }
+  claim if @written is :calibrated(held) { was_checked_in_rich_gas(held) }
   claim every line: Line, limit: Int {
+    // `read` relies on this one, which holds whatever the cell's limit is.
     if @written is :calibrated(held) and outputs_follow(line, limit) { was_on_line(held, line) }
   }
 
@@ -269,16 +213,93 @@ pub fn Cell.calibrate(edit self, ambient: Ambient, margin: Margin, pot: Pot? = n
 // Measures the cell in each gas of a check. It goes into the pot only if it has passed so far.
 fn Cell.expose(self, ambient: Ambient, margin: Margin, pot: Pot?) -> Check {
   air = @sensor.measure(ambient * air_oxygen_per_mille, @rated)
-  oxygen = @sensor.measure(ambient * 1000, @rated)
+  oxygen = @sensor.measure(ambient * pure_oxygen_per_mille, @rated)
   var check = Check { air, oxygen, ambient }
   if pot is some(pressure) and check.judge(margin) is :passed(_) {
     // Even a sound cell stops rising somewhere above its rated range, and would be flagged there.
     expected = check.expected_at(pressure)
     if expected.units > @rated.high.units { fail PotRefusal.too_high(expected) }
-    check.pot = Exposure { pressure, output: @sensor.measure(pressure * 1000, @rated) }
+    output = @sensor.measure(pressure * pure_oxygen_per_mille, @rated)
+    check.pot = Exposure { pressure, output }
   }
 
   check
+}
+
+// The terms of `calibrate`'s claims follow, in the order of its rules.
+
+spec fn has_failed_higher_pot(standing: Standing, pot: Pot?) -> Bool {
+  standing is :flagged(some(failed)) and if pot is some(pressure) { pressure < failed }
+}
+
+// Whether each output in the check is one that the model gave in that gas, and is in range.
+spec fn was_measured(check: Check, rated: RatedRange) -> Bool {
+  gave_rated_output(air_at(check.ambient), check.air, rated)
+    and gave_rated_output(pure_oxygen_at(check.ambient), check.oxygen, rated)
+    and if check.pot is some(pot) {
+      gave_rated_output(pure_oxygen_at(pot.pressure), pot.output, rated)
+    }
+}
+
+spec fn gave_rated_output(gas: Int, output: Millivolts, rated: RatedRange) -> Bool {
+  Model.measure(oxygen: gas) returned output and is_rated(rated, output)
+}
+
+spec fn pot_to_use(check: Check, margin: Margin, pot: Pot?) -> Pot? {
+  if check.air > 0 and not is_short_in_oxygen(check, margin) { pot } else { none }
+}
+
+// This goes by the model's answers, so it covers a check that's then refused.
+spec fn fell_short_at_ambient(ambient: Ambient, margin: Margin) -> Bool {
+  any Model.measure(_, thin, _) returned air {
+    any Model.measure(_, pure, _) returned oxygen {
+      thin == air_at(ambient)
+        and pure == pure_oxygen_at(ambient)
+        and is_short_in_oxygen(Check { air, oxygen, ambient }, margin)
+    }
+  }
+}
+
+spec fn was_pot_too_high(ambient: Ambient, pot: Pot?, rated: RatedRange) -> Bool {
+  pot is some(pressure)
+    and any Model.measure(_, gas, _) returned air {
+      gas == air_at(ambient) and is_above_rated(rated, air, ambient, pressure)
+    }
+}
+
+// Whether the line from air, rounded down, is above the rated maximum at this pressure.
+spec fn is_above_rated(rated: RatedRange, air: Millivolts, ambient: Ambient, pot: Int) -> Bool {
+  1000 * air.units * pot >= (rated.high.units + 1) * 209 * ambient
+}
+
+// A pass is all that leaves a calibration or clears a flag. A failure in the pot flags the cell at
+// that pressure, and one at ambient keeps any pressure that it had. A refused check has no outcome.
+spec fn standing_after(earlier: Standing, outcome: Outcome?) -> Standing {
+  match outcome?.verdict {
+    some(:passed(calibration)) => :calibrated(calibration)
+    some(:current_limited) if outcome?.check.pot is some(pot) => :flagged(pot.pressure)
+    some(:current_limited) => if earlier is :flagged(_) { earlier } else { :flagged(none) }
+    some(:no_output) | none => if earlier is :flagged(_) { earlier } else { :uncalibrated }
+  }
+}
+
+// An output is bad if it's out of range in any gas, or there's none in air.
+pub spec fn had_bad_output(ambient: Ambient) -> Bool {
+  Model.measure failed or Model.measure(oxygen: air_at(ambient)) returned 0
+}
+
+// No cell passes by skipping the pot, or with an output that's too far below the line.
+spec fn passed_every_gas(held: Calibration, margin: Margin, pot: Pot?) -> Bool {
+  held.pot?.pressure == pot
+    and not is_short_in_oxygen(held, margin)
+    and not is_short_in_pot(held, margin)
+}
+
+// Thin gas hides wear, so no cell passes without giving its output in at least 500 mbar of oxygen.
+spec fn was_checked_in_rich_gas(held: Calibration) -> Bool {
+  any Model.measure(_, gas, _) returned output {
+    gas >= pure_oxygen_at(500) and output == held.oxygen
+  }
 }
 
 // Writes the calibration from the cell's last pass back to the model, and returns it.
@@ -405,10 +426,10 @@ pub spec fn keeps_failed_pot(earlier: Standing, later: Standing) -> Bool {
   }
 }
 
-// Whether the line from air, rounded down, is above the rated maximum at this pressure.
-spec fn is_above_rated(rated: RatedRange, air: Millivolts, ambient: Ambient, pot: Int) -> Bool {
-  1000 * air.units * pot >= (rated.high.units + 1) * 209 * ambient
-}
+// The oxygen in each gas at this pressure, in microbar. These don't use the code's constants, so
+// that a slip in one of those can't change the claims too.
+spec fn air_at(millibar: Int) -> Int { millibar * 209 }
+spec fn pure_oxygen_at(millibar: Int) -> Int { millibar * 1000 }
 
 spec fn is_rated(rated: RatedRange, output: Millivolts) -> Bool {
   rated.low <= output <= rated.high

@@ -15,8 +15,9 @@ pub type Ambient = Int where 500 <= it <= 100_000
 pub type Pot = Int
   where 0 <= it <= 100_000, "has to be above the ambient pressure, and at most 100000"
 
-// Air is 20.9% oxygen.
+// Air is 20.9% oxygen. A pressure in millibar times one of these is that gas's oxygen in microbar.
 pub const air_oxygen_per_mille = 209
+pub const pure_oxygen_per_mille = 1000
 
 // The model's gas is measured this finely so that the oxygen in air is exact.
 pub type Microbar = Int where 0 <= it <= 100_000_000
