@@ -1,8 +1,10 @@
 // The cells of one run. Each step is carried out here, and its answer is printed.
+// answers.stet has the words.
 import io
-import ./calibration { Check, Margin }
+import ./answers
+import ./calibration { Margin }
 import ./cell { Cell, PotRefusal, Reading, Rejection, had_bad_output, keeps_failed_pot }
-import ./model { Model, OutOfRange, RatedRange }
+import ./model { Model, OutOfRange }
 import ./steps { NewCell, Step }
 import ./units { Ambient, Days, Millibar, Millivolts, Pot }
 
@@ -184,22 +186,16 @@ fn Bench.calibrate(edit self, name: Str, pot: Pot?) -> Ending {
   if pot is some(pressure) and pressure <= @ambient { fail Mistake.pot_not_above(@ambient) }
   edit found = @cells.get(name) else fail Mistake.unknown(name)
   outcome = found.calibrate(@ambient, @margin, pot) catch e {
-    reason: Text = match e {
-      OutOfRange(failure) => describe_out_of_range(failure, found.rated)
-      PotRefusal(:too_low(needed)) => "needs a pot of at least {needed} mbar"
-      PotRefusal(:too_high(expected)) =>
-        "the pot would give {expected} mV, above the rated {found.rated.high} mV"
-    }
+    print_answer(name, match e {
+      OutOfRange(failure) => answers.check_out_of_range(failure, found.rated)
+      PotRefusal(refusal) => answers.pot_refused(refusal, found.rated)
+    })
 
-    return refuse(name, "calibration refused: {reason}")
+    return :refused
   }
 
-  outputs = describe_outputs(outcome.check)
-  match outcome.verdict {
-    :passed(_) => report(name, "calibrated: {outputs}")
-    :current_limited => refuse(name, "CURRENT-LIMITED: {outputs}")
-    :no_output => refuse(name, "calibration refused: no output in air")
-  }
+  print_answer(name, answers.checked(outcome))
+  if outcome.verdict is :passed(_) { :done } else { :refused }
 }
 
 fn Bench.restore(edit self, name: Str) -> Ending {
@@ -224,17 +220,12 @@ fn Bench.restore(edit self, name: Str) -> Ending {
 
   edit found = @cells.get(name) else fail Mistake.unknown(name)
   restored = found.restore(@valid_days) catch e {
-    reason = match e {
-      :nothing_lost => "nothing to restore"
-      :expired => "calibration expired"
-      :flagged => "flagged as current-limited"
-      :bad_output => "bad output since its last pass"
-    }
-
-    return refuse(name, "restore refused: {reason}")
+    print_answer(name, answers.restore_refused(e))
+    return :refused
   }
 
-  report(name, "restored: {describe_calibration(restored)}")
+  print_answer(name, answers.restored(restored))
+  :done
 }
 
 fn Bench.read(self, name: Str, gas: Millibar) -> Ending {
@@ -248,7 +239,8 @@ fn Bench.read(self, name: Str, gas: Millibar) -> Ending {
       and valid_days == @valid_days
   }
 
-  // All that it prints is that reading, or else why there's none.
+  // All that it prints is that reading, or else why there's none. These claims spell out the words
+  // themselves, so that they check the ones in answers.stet.
   claim (succeeds and result is :done) == (Cell.read returned _)
   claim every Cell.read(asked, _, _) returned reading { has_printed_reading(name, asked, reading) }
 
@@ -268,7 +260,8 @@ fn Bench.read(self, name: Str, gas: Millibar) -> Ending {
 
   claim every Cell.read(asked, _, _) failed e {
     if e is OutOfRange(failure) {
-      io.printed() == "{name}: reading rejected: {describe_out_of_range(failure, asked.rated)}\n"
+      io.printed()
+        == "{name}: reading rejected: {failure.output} mV is outside the rated {asked.rated.low} to {asked.rated.high} mV\n"
     }
   }
 
@@ -276,21 +269,16 @@ fn Bench.read(self, name: Str, gas: Millibar) -> Ending {
 
   found = @cells.get(name) else fail Mistake.unknown(name)
   reading = found.read(gas, @valid_days) catch e {
-    reason: Text = match e {
-      Rejection(:uncalibrated) => "not calibrated"
-      Rejection(:flagged) => "flagged as current-limited"
-      Rejection(:expired) => "calibration expired"
-      OutOfRange(failure) => describe_out_of_range(failure, found.rated)
-    }
+    print_answer(name, match e {
+      Rejection(rejection) => answers.reading_rejected(rejection)
+      OutOfRange(failure) => answers.reading_out_of_range(failure, found.rated)
+    })
 
-    return refuse(name, "reading rejected: {reason}")
+    return :refused
   }
 
-  shown = "{reading.millibar} mbar ({reading.output} mV)"
-  match reading.unchecked_above {
-    some(pressure) => report(name, "at least {shown}, unchecked above {pressure} mbar")
-    none => report(name, shown)
-  }
+  print_answer(name, answers.reading(reading))
+  :done
 }
 
 // A reading is marked exactly when its output is 90% or more of the one in the richest gas of the
@@ -319,44 +307,9 @@ fn Bench.set_limit(edit self, name: Str, limit: Millivolts) -> Ending {
 
 fn Bench.status(self, name: Str) -> Ending {
   found = @cells.get(name) else fail Mistake.unknown(name)
-  standing: Text = match found.standing() {
-    :uncalibrated => "not calibrated"
-    :flagged(none) => "flagged as current-limited"
-    :flagged(some(pot)) => "flagged as current-limited at {pot} mbar"
-    :calibrated(_) if found.has_expired(@valid_days) => "calibration expired"
-    :calibrated(held) => describe_calibration(held)
-  }
-
-  condition = found.condition()
-  age = condition.age_days.with_noun("day", "days")
-  drift = condition.drift.text().without_trailing_zeros()
-  report(name, "{age} old, drift {drift}%, limit {condition.limit} mV, {standing}")
-}
-
-fn describe_outputs(check: Check) -> Text {
-  expected = check.expected_at(check.ambient)
-  outputs = "air {check.air} mV, oxygen {check.oxygen} mV, expected {expected} mV"
-  pot = check.pot else return outputs
-  expected_in_pot = check.expected_at(pot.pressure)
-  "{outputs}, pot {pot.output} mV at {pot.pressure} mbar, expected {expected_in_pot} mV"
-}
-
-fn describe_calibration(held: Check) -> Text {
-  outputs = "calibrated at {held.air} mV in air and {held.oxygen} mV in oxygen"
-  pot = held.pot else return outputs
-  "{outputs}, checked to {pot.pressure} mbar"
-}
-
-fn describe_out_of_range(failure: OutOfRange, rated: RatedRange) -> Text {
-  "{failure.output} mV is outside the rated {rated.low} to {rated.high} mV"
-}
-
-fn report(name: Str, answer: Str) -> Ending {
-  Console.print("{name}: {answer}")
+  answer = answers.status(found.standing(), found.has_expired(@valid_days), found.condition())
+  print_answer(name, answer)
   :done
 }
 
-fn refuse(name: Str, answer: Str) -> Ending {
-  Console.print("{name}: {answer}")
-  :refused
-}
+fn print_answer(name: Str, answer: Str) { Console.print("{name}: {answer}") }
