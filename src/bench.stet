@@ -53,8 +53,23 @@ pub fn Bench.new(ambient: Ambient, margin: Margin, valid_days: Days) -> Bench {
 }
 
 pub fn Bench.run(edit self, step: Step) -> Ending fails Mistake {
-  // A cell's standing changes only by a step that calibrates or restores that cell, and starts
-  // uncalibrated.
+  // 1. Steps. These are carried out as they were written.
+  claim if step is :cell(name, options) { Bench.add(name: name, options: options) called }
+  claim if step is :calibrate(name, options) {
+    Bench.calibrate(name: name, pot: options.pot) called
+  }
+
+  claim if step is :restore(name) { Bench.restore(name: name) called }
+  claim if step is :read(name, gas) {
+    Bench.read(name: name, gas: gas) called and Bench.read.calls.size == 1
+  }
+
+  // A check or a reading takes the cell as it is, since lifting its limit would hide its wear.
+  claim before Model.set_limit(_, given) { step is :limit(_, limit) and given == limit }
+  claim before Model.age(_, given) { step is :age(_, days) and given == days }
+
+  // 2. What each cell holds afterward. Its standing changes only by a step that calibrates or
+  // restores that cell, and starts uncalibrated.
   claim every name, now in @cells {
     match (old @cells).get(name) {
       some(was) => now.written == was.written
@@ -84,9 +99,6 @@ pub fn Bench.run(edit self, step: Step) -> Ending fails Mistake {
       }
   }
 
-  // No reading comes from a cell that has aged more than the valid days since it last passed.
-  claim every Cell.read(asked, _, _) returned _ { asked.days_since_pass <= @valid_days }
-
   // A bad output in a check counts against the cell that was named, until that cell passes. No
   // other step records one or forgets it.
   claim every name, now in @cells {
@@ -97,30 +109,14 @@ pub fn Bench.run(edit self, step: Step) -> Ending fails Mistake {
     }
   }
 
-  // No reading comes from such a cell.
+  // 3. Readings. None comes from a cell that has aged more than the valid days since it last
+  // passed, or has given a bad output in a check since then.
+  claim every Cell.read(asked, _, _) returned _ { asked.days_since_pass <= @valid_days }
   claim every Cell.read(asked, _, _) returned _ { not asked.gave_bad_output }
 
-  // These steps are carried out as they were written.
-  claim if step is :cell(name, options) { Bench.add(name: name, options: options) called }
-  claim if step is :calibrate(name, options) {
-    Bench.calibrate(name: name, pot: options.pot) called
-  }
-
-  claim if step is :restore(name) { Bench.restore(name: name) called }
-  claim if step is :read(name, gas) {
-    Bench.read(name: name, gas: gas) called and Bench.read.calls.size == 1
-  }
-
-  // A check or a reading takes the cell as it is, since lifting its limit would hide its wear.
-  claim before Model.set_limit(_, given) { step is :limit(_, limit) and given == limit }
-  claim before Model.age(_, given) { step is :age(_, days) and given == days }
-
-  // Only the step `read` takes a reading, and nothing is printed around that or a rejection.
-  claim if step is :read(_, _) { Console.print.calls.size <= 1 }
-  claim every Cell.read(asked, _, _) returned reading {
-    step is :read(name, _) and has_printed_reading(name, asked, reading)
-  }
-
+  // The rest look like claims of `Bench.read`, but those only cover what happens inside it. These
+  // add that no other step takes a reading, that the cell isn't changed first, and that nothing is
+  // printed around the answer.
   claim before Cell.read(asked, asked_gas, valid_days) {
     step is :read(name, gas)
       and (old @cells).get(name) is some(named)
@@ -128,6 +124,12 @@ pub fn Bench.run(edit self, step: Step) -> Ending fails Mistake {
       and asked_gas == gas
       and valid_days == old @valid_days
   }
+
+  claim every Cell.read(asked, _, _) returned reading {
+    step is :read(name, _) and has_printed_reading(name, asked, reading)
+  }
+
+  claim if step is :read(_, _) { Console.print.calls.size <= 1 }
 
   match step {
     :cell(name, options) => @add(name, options)
