@@ -1,6 +1,6 @@
-// A slow, plain version of the whole command, C model included, for main.tests to compare it with.
-// It shares no code with the real one, so that one slip can't change both. Outputs are in
-// microvolts.
+// A slow, plain version of the whole command, C model included, for end_to_end/against_plain.tests
+// to compare it with. It shares no code with the real one, so that one slip can't change both.
+// Outputs are in microvolts.
 
 // Each of these has only a few values, so that drawn steps often meet.
 pub type Name = a | b | c
@@ -105,151 +105,171 @@ fn percent(ppm: Int) -> Text {
   "{ppm / 10_000}.{(ppm % 10_000).zero_pad(4)}".without_trailing_zeros()
 }
 
+// What a check that passed found. Its richest gas is the pot, if it had one.
+type Pass { day: Int, air: Int, oxygen: Int, richest_millibar: Int, richest_output: Int }
+
+// How a check that began can fail to pass.
+type Setback = failed_at_ambient | failed_in_pot(millibar: Int) | bad_output | pot_too_high
+
+// Unlike the real cell, this one keeps what has happened to it, and works out its standing from
+// that.
 type PlainCell {
   strength: Strength,
   rating: Rating,
   days: Int = 0,
   limit: Int = 150_000,
-  is_flagged: Bool = false,
-  calibration: (Int, Int)? = none,  // Its outputs in air and in oxygen.
-  richest: (Int, Int) = (0, 0),     // That calibration's richest gas, and its output there.
-  failed_pots: List<Int> = [],      // All since it last passed.
-  refusals: List<Text> = [],        // The answer to each check since then.
-  passed_on_day: Int = 0,
-  // Every calibration and richest gas that it has had.
-  passes: List<((Int, Int), (Int, Int))> = [],
+  last_pass: Pass? = none,
+  setbacks: List<Setback> = [],  // All since it last passed or was restored.
 }
 
 // An answer that makes the run exit with 1.
 type Refusal { answer: Text }
 
+fn PlainCell.calibration(self) -> Pass? {
+  if @setbacks.is_empty() { @last_pass } else { none }
+}
+
+fn PlainCell.is_flagged(self) -> Bool {
+  @setbacks.any(setback => setback is :failed_at_ambient | :failed_in_pot(_))
+}
+
+fn PlainCell.highest_failed_pot(self) -> Int? {
+  @setbacks
+    .filter_map(setback => if setback is :failed_in_pot(pot) { some(pot) } else { none })
+    .max()
+}
+
+fn PlainCell.has_outlived(self, pass: Pass, settings: Settings) -> Bool {
+  @days > pass.day + settings.valid_days
+}
+
 fn PlainCell.drift_ppm(self) -> Int { min(@days * @strength.drift_ppm, 1_000_000) }
 
-fn PlainCell.last_good_day(self, settings: Settings) -> Int { @passed_on_day + settings.valid_days }
-
-fn PlainCell.measure(self, microbar: Int, refusal: Str) -> Int {
+fn PlainCell.output_in(self, microbar: Int) -> Int {
   on_the_line = @strength.air * (1_000_000 - @drift_ppm()) * microbar / (209 * 1013 * 1_000_000)
-  output = min(on_the_line, @limit)
-  if output < @rating.low or output > @rating.high {
-    rated = "{mv(@rating.low)} to {mv(@rating.high)} mV"
-    fail Refusal { answer: "{refusal}: {mv(output)} mV is outside the rated {rated}" }
+  min(on_the_line, @limit)
+}
+
+// Returns none for an output that's in range.
+fn Rating.objection_to(self, output: Int) -> Text? {
+  if @low <= output <= @high { return none }
+  "{mv(output)} mV is outside the rated {mv(@low)} to {mv(@high)} mV"
+}
+
+fn PlainCell.measure_for_check(edit self, microbar: Int) -> Int {
+  output = @output_in(microbar)
+  if @rating.objection_to(output) is some(reason) {
+    @setbacks.push(:bad_output)
+    fail Refusal { answer: "calibration refused: {reason}" }
   }
 
   output
 }
 
 fn PlainCell.calibrate(edit self, settings: Settings, pot: Int?) -> Text {
-  if @failed_pots.max() is some(highest) and (pot else 0) < highest {
+  if @highest_failed_pot() is some(highest) and (pot else 0) < highest {
     fail Refusal { answer: "calibration refused: needs a pot of at least {highest} mbar" }
   }
 
-  @calibration = none
-  air = @measure(209 * settings.ambient, "calibration refused")
-  oxygen = @measure(1000 * settings.ambient, "calibration refused")
+  air = @measure_for_check(209 * settings.ambient)
+  oxygen = @measure_for_check(1000 * settings.ambient)
   if air == 0 {
+    @setbacks.push(:bad_output)
     fail Refusal { answer: "calibration refused: no output in air" }
   }
 
   var outputs = "air {mv(air)} mV, oxygen {mv(oxygen)} mV, expected {mv(air * 1000 / 209)} mV"
   shortfall = 1000 * air - 209 * oxygen
   if 100 * shortfall > settings.margin * 1000 * air {
-    @is_flagged = true
+    @setbacks.push(:failed_at_ambient)
     fail Refusal { answer: "CURRENT-LIMITED: {outputs}" }
   }
 
-  @richest = (settings.ambient, oxygen)
+  var richest_output = oxygen
   if pot is some(millibar) {
     // The line reaches above / below.
     above = air * millibar * 1000
     below = 209 * settings.ambient
     expected = above / below
     if expected > @rating.high {
+      @setbacks.push(:pot_too_high)
       reason = "the pot would give {mv(expected)} mV, above the rated {mv(@rating.high)} mV"
       fail Refusal { answer: "calibration refused: {reason}" }
     }
 
-    output = @measure(1000 * millibar, "calibration refused")
+    output = @measure_for_check(1000 * millibar)
     outputs.add(", pot {mv(output)} mV at {millibar} mbar, expected {mv(expected)} mV")
     if 100 * (above - output * below) > settings.margin * above {
-      @is_flagged = true
-      @failed_pots.push(millibar)
+      @setbacks.push(:failed_in_pot(millibar))
       fail Refusal { answer: "CURRENT-LIMITED: {outputs}" }
     }
 
-    @richest = (millibar, output)
+    richest_output = output
   }
 
-  @is_flagged = false
-  @failed_pots = []
-  @refusals = []
-  @calibration = (air, oxygen)
-  @passed_on_day = @days
-  @passes.push(((air, oxygen), @richest))
+  richest_millibar = pot else settings.ambient
+  @last_pass = Pass { day: @days, air, oxygen, richest_millibar, richest_output }
+  @setbacks = []
   "calibrated: {outputs}"
 }
 
-fn PlainCell.check(edit self, settings: Settings, pot: Int?) -> Text {
-  @calibrate(settings, pot) catch refusal {
-    @refusals.push(refusal.answer)
-    fail refusal
-  }
-}
-
 fn PlainCell.restore(edit self, settings: Settings) -> Text {
-  if @passes.is_empty() or @calibration is not none {
+  pass = @last_pass else fail Refusal { answer: "restore refused: nothing to restore" }
+  if @setbacks.is_empty() {
     fail Refusal { answer: "restore refused: nothing to restore" }
   }
 
-  if @days > @last_good_day(settings) {
+  if @has_outlived(pass, settings) {
     fail Refusal { answer: "restore refused: calibration expired" }
   }
 
-  if @is_flagged {
+  if @is_flagged() {
     fail Refusal { answer: "restore refused: flagged as current-limited" }
   }
 
-  if @refusals.any(answer => answer.contains("is outside") or answer.contains("no output")) {
+  if @setbacks.has(:bad_output) {
     fail Refusal { answer: "restore refused: bad output since its last pass" }
   }
 
-  (outputs, richest) = @passes[@passes.size - 1]
-  @calibration = outputs
-  @richest = richest
+  @setbacks = []
   "restored: {@standing(settings)}"
 }
 
 fn PlainCell.read(self, settings: Settings, gas: Int) -> Text {
-  if @is_flagged {
+  if @is_flagged() {
     fail Refusal { answer: "reading rejected: flagged as current-limited" }
   }
 
-  (air, oxygen) = @calibration else fail Refusal { answer: "reading rejected: not calibrated" }
-  if @days > @last_good_day(settings) {
+  pass = @calibration() else fail Refusal { answer: "reading rejected: not calibrated" }
+  if @has_outlived(pass, settings) {
     fail Refusal { answer: "reading rejected: calibration expired" }
   }
 
-  output = @measure(1000 * gas, "reading rejected")
+  output = @output_in(1000 * gas)
+  if @rating.objection_to(output) is some(reason) {
+    fail Refusal { answer: "reading rejected: {reason}" }
+  }
 
   // Counting down from the true gas means that an answer above it can never match.
   var millibar = gas
-  while millibar * oxygen > output * settings.ambient
-      or millibar * (air + 1) * 1000 > output * settings.ambient * 209 {
+  while millibar * pass.oxygen > output * settings.ambient
+      or millibar * (pass.air + 1) * 1000 > output * settings.ambient * 209 {
     millibar -= 1
   }
 
   reading = "{millibar} mbar ({mv(output)} mV)"
-  (checked_to, most) = @richest
-  if 10 * (most - output) > most { return reading }
-  "at least {reading}, unchecked above {checked_to} mbar"
+  if 10 * (pass.richest_output - output) > pass.richest_output { return reading }
+  "at least {reading}, unchecked above {pass.richest_millibar} mbar"
 }
 
 fn PlainCell.standing(self, settings: Settings) -> Text {
-  if @failed_pots.max() is some(highest) { return "flagged as current-limited at {highest} mbar" }
-  if @is_flagged { return "flagged as current-limited" }
-  (air, oxygen) = @calibration else return "not calibrated"
-  if @days > @last_good_day(settings) { return "calibration expired" }
-  ending: Text = if @richest.0 > settings.ambient { ", checked to {@richest.0} mbar" } else { "" }
-  "calibrated at {mv(air)} mV in air and {mv(oxygen)} mV in oxygen{ending}"
+  if @highest_failed_pot() is some(pot) { return "flagged as current-limited at {pot} mbar" }
+  if @is_flagged() { return "flagged as current-limited" }
+  pass = @calibration() else return "not calibrated"
+  if @has_outlived(pass, settings) { return "calibration expired" }
+  outputs = "calibrated at {mv(pass.air)} mV in air and {mv(pass.oxygen)} mV in oxygen"
+  if pass.richest_millibar == settings.ambient { return outputs }
+  "{outputs}, checked to {pass.richest_millibar} mbar"
 }
 
 fn PlainCell.status(self, settings: Settings) -> Text {
@@ -260,8 +280,8 @@ fn PlainCell.status(self, settings: Settings) -> Text {
 // Returns none for a step that has no answer.
 fn PlainCell.take_step(edit self, settings: Settings, action: Action) -> Text? {
   match action {
-    :calibrate => return @check(settings, none)
-    :calibrate_in(pot) => return @check(settings, pot.millibar)
+    :calibrate => return @calibrate(settings, none)
+    :calibrate_in(pot) => return @calibrate(settings, pot.millibar)
     :restore => return @restore(settings)
     :read(gas) => return @read(settings, gas.millibar)
     :status => return @status(settings)
