@@ -1,5 +1,8 @@
 // The lines of a run. A regular file is read whole before its first step, so that nothing which is
 // written to it later can become one. Anything else is read as it arrives.
+//
+// The same bytes have to give the same lines either way, so a Snapshot does by hand what
+// `io.Reader.read_line` does for standard input. end_to_end/line_endings.tests compares the two.
 import io
 
 pub type Input = stream(io.Reader) | snapshot(Snapshot)
@@ -17,6 +20,8 @@ pub fn Input.open(path: Path?) -> Input {
   if stat.kind is not :file { return :stream(file.into_reader()) }
 
   contents = file.read_all()
+
+  // As on standard input, a byte order mark is skipped, but only at the very start.
   next_line_at = if contents.starts_with(byte_order_mark) { byte_order_mark.size } else { 0 }
   snapshot = Snapshot { file, stat, contents, next_line_at }
 
@@ -37,6 +42,8 @@ pub fn Input.fail_if_changed(self) {
   if self is :snapshot(snapshot) { snapshot.fail_if_changed() }
 }
 
+// As on standard input, only LF ends a line, one CR at its end is dropped, and the last line needs
+// no LF.
 fn Snapshot.read_line(edit self) -> List<u8>? {
   if @next_line_at >= @contents.size { return none }
   (line, _) = @contents[@next_line_at..].cut('\n')

@@ -1,6 +1,7 @@
 // o2cell [--margin PERCENT] [--ambient MBAR] [--valid DAYS] [FILE]
 //
-// Carries out the steps in the file, or on standard input, and answers each as it arrives.
+// Carries out the steps in the file, or on standard input, and answers them in order. A regular
+// file is read whole first. Anything else is answered as each line arrives.
 import cli
 import io
 import system { Stdout }
@@ -43,13 +44,19 @@ Options is cli.Cli {
   file as "FILE", margin as "--margin PERCENT", ambient as "--ambient MBAR", valid as "--valid DAYS"
 }
 
-// A run exits with the highest of its lines' codes.
 const exit_done: u8 = 0
 const exit_refused: u8 = 1
 const exit_bad_input: u8 = 2
 const exit_output_lost: u8 = 3
 
-fn run_line(edit cells: Bench, line_number: Int, line: [u8]) -> u8 {
+// A run exits with the highest of its lines' codes.
+table LineOutcome | exit_code: u8 {
+  done            | exit_done
+  refused         | exit_refused
+  mistake         | exit_bad_input
+}
+
+fn run_line(edit bench: Bench, line_number: Int, line: [u8]) -> LineOutcome {
   text = line.utf8() else return report_mistake(line_number, "it isn't UTF-8")
   if steps.has_line_break(text) {
     return report_mistake(line_number, "it has a line break that isn't LF or CR LF")
@@ -58,19 +65,20 @@ fn run_line(edit cells: Bench, line_number: Int, line: [u8]) -> u8 {
   parsed = steps.parse(text) catch e {
     if e.reason is not :help { return report_mistake(line_number, "{e}") }
     for help_line in e.help { Console.line(help_line) }
-    return exit_done
+    return :done
   }
 
-  step = parsed else return exit_done
-  ending = cells.run(step) catch e { return report_mistake(line_number, "{e}") }
+  step = parsed else return :done
+  ending = bench.run(step) catch e { return report_mistake(line_number, "{e}") }
   match ending {
-    :done => exit_done
-    :refused => exit_refused
+    :done => :done
+    :refused => :refused
   }
 }
 
-fn report_mistake(line_number: Int, message: LogLine) -> u8 {
-  io.report(exit_bad_input, "o2cell: line {line_number}: {message}")
+fn report_mistake(line_number: Int, message: LogLine) -> LineOutcome {
+  _ = io.report(exit_bad_input, "o2cell: line {line_number}: {message}")
+  :mistake
 }
 
 // A mistake ends the run of a FILE, whose later steps were written as if it had worked. On standard
@@ -81,16 +89,19 @@ fn run(options: Options) -> u8 {
     options.file is none or (report_mistake never called and Bench.run never failed)
   }
 
-  var cells = Bench.new(options.ambient, options.margin, options.valid)
+  var bench = Bench.new(options.ambient, options.margin, options.valid)
   var line_number = 0, exit_code = exit_done
   var input = Input.open(options.file?.path())
   while input.read_line() is some(line) {
     line_number += 1
-    exit_code = max(exit_code, run_line(edit cells, line_number, line))
-    if exit_code == exit_bad_input and options.file is not none { break }
+    outcome = run_line(edit bench, line_number, line)
+    exit_code = max(exit_code, outcome.exit_code)
+    if outcome is :mistake and options.file is not none { break }
   }
 
-  // A step isn't answered while a slow reader holds it up. main reports any output that was lost.
+  // The last answers may still be in the buffer, and a slow reader can hold them up. They have to
+  // be out before the FILE is compared, or a change during that wait would go unnoticed. The result
+  // isn't needed, since main flushes again and reports any output that was lost.
   _ = Stdout.flush()
   input.fail_if_changed()
   exit_code
