@@ -2,6 +2,7 @@
 # Builds copies of the program that each have a fault in model.c, and checks that the fault stops
 # the run before it becomes an answer. It runs in an empty folder.
 set -eu
+. "$(dirname "$0")/helpers.sh"
 
 project=$(dirname "$0")/..
 cp -R "$project/package.stet" "$project/src" .
@@ -10,20 +11,16 @@ cp -R "$project/package.stet" "$project/src" .
 build_with_fault() {
   sed "$1" "$project/src/model.c" > src/model.c
   if cmp -s "$project/src/model.c" src/model.c; then
-    echo "model.c has changed, and this no longer puts a fault in it: $1"
-    exit 1
+    fail "model.c has changed, and this no longer puts a fault in it: $1"
   fi
-  stet build > log 2>&1 || { cat log; exit 1; }
+  stet build > log 2>&1 || fail "$(cat log)"
 }
 
 # Takes the steps, the text to find in the panic, and all that should be printed before it.
 expect_panic() {
-  code=0
-  printf '%b' "$1" | tmp/main > out 2> err || code=$?
-  if [ "$code" != 101 ] || ! grep -qF -- "$2" err; then
-    echo "expected a panic about '$2', but got exit code $code: $(cat out err)"
-    exit 1
-  fi
+  printf '%b' "$1" > steps
+  expect_exit 101 tmp/main < steps
+  expect_text err "$2"
   printf '%b' "$3" | diff - out
 }
 
