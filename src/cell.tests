@@ -1,8 +1,6 @@
 // These tests call the real C model.
+import ./fixtures { typical }
 
-// At 1013 mbar it gives 10.5 mV in air, and 50.239 mV in oxygen. By the line from air that is
-// 1012.9 mbar, so it reads 1012.
-const typical = Traits { air_output: 10.5, drift_per_day: 0.01, limit: 150, wear_per_day: 0.125 }
 const valid_days = 500
 
 fn new_cell(low: Millivolts = 1, high: Millivolts = 130) -> Cell {

@@ -5,10 +5,9 @@ import sim
 import tasks
 import ./calibration { Check, Exposure }
 import ./cell { Cell, Rejection }
-import ./model { Model, OutOfRange, RatedRange, Sensor, Standing, Traits }
+import ./fixtures { typical }
+import ./model { Model, OutOfRange, RatedRange, Sensor, Standing }
 import ./units { Microbar, Millivolts }
-
-const typical = Traits { air_output: 10.5, drift_per_day: 0.01, limit: 150, wear_per_day: 0.125 }
 
 // Returns the kind of panic that stopped the work and its message, or none if it ran to its end.
 fn panic_of<E: Copy>(work: concurrent fn() fails E) -> (Text, Text)? {

@@ -1,7 +1,7 @@
 // These tests call the real C model.
 import ./calibration { Line }
+import ./fixtures { typical }
 
-const typical = Traits { air_output: 10.5, drift_per_day: 0.01, limit: 150, wear_per_day: 0.125 }
 const any_output = RatedRange { low: 0, high: 1000 }
 const air = 211_717
 const oxygen = 1_013_000
