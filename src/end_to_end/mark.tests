@@ -57,6 +57,18 @@ test "a sound cell is marked too, with the pressure of its calibration" {
   expect run_steps(input, options: "--ambient 500") == CommandResult { stdout }
 }
 
+// README.md warns of each of these.
+test "a fault or drift since the check can give a low reading with no mark" {
+  (input, reading) = each<(Str, Str)>(
+    ("cell A\ncalibrate A\nlimit A 40\nread A 1300\n", "806 mbar (40.000 mV)"),
+    ("cell A\ncalibrate A --pot 1600\nlimit A 60\nread A 1600\n", "1209 mbar (60.000 mV)"),
+    ("cell A --drift 1\ncalibrate A\nage A 30\nread A 1300\n", "909 mbar (45.131 mV)"),
+  )
+
+  result = run_steps(input)
+  expect result.exit_code == 0 and result.stdout.ends_with("\nA: {reading}\n")
+}
+
 // README.md gives this cell, and both ways to avoid its low reading.
 test "a weak cell wears past the mark at the defaults, but not with fewer valid days or a pot" {
   worn = "cell A --air 9\nage A 902\n"
